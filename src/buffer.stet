@@ -1,0 +1,151 @@
+// The lanes between the paint shop and assembly. Only this module can move a body, so the rules of
+// release hold whichever controller proposes the move.
+import ./spacing { Body, Rule, broken_rules, ends_in_breach }
+
+pub type Capacity = u32 where it >= 1
+
+// The front body is the first.
+pub data Lane { capacity: Capacity, bodies: List<Body> }
+
+pub data Release { lane: Size, body: Body, breaches: List<Rule> }
+
+pub type Buffer {
+  pub readonly rules: List<Rule>,
+  pub readonly lanes: List<Lane>,
+  pub readonly painted: List<Body> = [],
+  pub readonly entered: Size = 0,  // The painted bodies after this many still wait for a lane.
+  pub readonly released: List<Body> = [],
+  missing: Map<Size, Set<Text>> = Map(),  // The parts that each body lacks, by its number.
+}
+  claim @entered <= @painted.size
+  claim every number, body in @painted { body.number == number }
+  claim every lane in @lanes { lane.bodies.size <= lane.capacity }
+
+  // A body that has entered is in exactly one place: in one lane, or released once.
+  claim every number: Int {
+    @lanes.sum(lane => copies(lane.bodies, number)) + copies(@released, number)
+      == Int(0 <= number < @entered)
+  }
+
+spec fn copies(bodies: [Body], number: Int) -> Int { bodies.count(body => body.number == number) }
+
+pub fn Buffer.new(capacities: [Capacity], rules: [Rule]) -> Buffer {
+  Buffer { rules: copy rules, lanes: capacities.map(capacity => Lane { capacity, bodies: [] }) }
+}
+
+pub fn Buffer.paint(edit self, take body: Body) {
+  require body.number == @painted.size
+  claim identical(self, Buffer { ..old self, painted: old @painted + [old body] })
+
+  @painted.push(body)
+}
+
+// The bodies that are painted but have no lane yet, with the next to enter first.
+pub fn Buffer.waiting(self) -> [Body] { @painted[@entered..] }
+
+pub fn Buffer.has_room(self, lane: Size) -> Bool {
+  lane < @lanes.size and @lanes[lane].bodies.size < @lanes[lane].capacity
+}
+
+// Moves the next waiting body to the back of a lane.
+pub fn Buffer.enter(edit self, lane: Size) {
+  proved require @entered < @painted.size and @has_room(lane)
+  claim @lanes[lane].bodies == old (@lanes[lane].bodies + [@painted[@entered]])
+  claim @only_lane_changed(old self, lane)
+  claim identical(self, Buffer { ..old self, lanes: @lanes, entered: old @entered + 1 })
+
+  @lanes[lane].bodies.push(@painted[@entered])
+  @entered += 1
+}
+
+spec fn Buffer.only_lane_changed(self, before: Buffer, changed: Size) -> Bool {
+  @lanes.size == before.lanes.size
+    and every at, lane in @lanes { at == changed or lane == before.lanes[at] }
+}
+
+pub spec fn Buffer.lacks(self, number: Size, part: Str) -> Bool {
+  @missing.get(number) is some(parts) and parts.has(part)
+}
+
+pub fn Buffer.hold(edit self, number: Size, part: Str) {
+  claim every body: Size, other: Text {
+    @lacks(body, other) == ((old self).lacks(body, other) or (body == number and other == part))
+  }
+
+  @missing.get_or_insert(number, Set()).add(part)
+}
+
+pub fn Buffer.supply(edit self, number: Size, part: Str) {
+  claim every body: Size, other: Text {
+    @lacks(body, other)
+      == ((old self).lacks(body, other) and not (body == number and other == part))
+  }
+
+  edit parts = @missing.get(number) else return
+  parts.swap_remove(part)
+}
+
+pub fn Buffer.is_held(self, number: Size) -> Bool {
+  @missing.get(number) is some(parts) and not parts.is_empty()
+}
+
+pub fn Buffer.missing_parts(self, number: Size) -> List<Text> {
+  if @missing.get(number) is some(parts) { parts.keys().sorted() } else { [] }
+}
+
+// Whether this lane has a front body that isn't held.
+pub fn Buffer.is_available(self, lane: Size) -> Bool {
+  lane < @lanes.size and @lanes[lane].bodies.first() is some(front) and not @is_held(front.number)
+}
+
+// The rules that this lane's front body would break if it left now.
+pub fn Buffer.breaches(self, lane: Size) -> List<Rule> {
+  claim result.is_empty() == not @would_break(lane)
+
+  broken_rules(@rules, @lanes[lane].bodies[0], @released)
+}
+
+pub spec fn Buffer.would_break(self, lane: Size) -> Bool {
+  any rule in @rules { ends_in_breach(@released + [@lanes[lane].bodies[0]], rule) }
+}
+
+// The spec's conditions on a release.
+pub spec fn Buffer.may_release(self, lane: Size) -> Bool {
+  @is_available(lane)
+    and (not @would_break(lane) or every other in 0..@lanes.size {
+      if @is_available(other) { @would_break(other) }
+    })
+}
+
+// The lanes that a release may come from: the available ones that keep every spacing rule, or all
+// the available ones if none does.
+pub fn Buffer.candidates(self) -> List<Size> {
+  claim every lane: Size { result.has(lane) == @may_release(lane) }
+  claim result.is_empty() == every lane in 0..@lanes.size { not @is_available(lane) }
+
+  available = List.filled_by(@lanes.size, lane => Size(lane)).filter(lane => @is_available(lane))
+  clean = available.filter(lane => @breaches(lane).is_empty())
+  if clean.is_empty() { available } else { clean }
+}
+
+pub fn Buffer.release(edit self, lane: Size) -> Release {
+  proved require @may_release(lane)
+
+  // The front body leaves, and nothing else moves.
+  claim result.lane == lane and old @lanes[lane].bodies == [result.body] + @lanes[lane].bodies
+  claim @released == old @released + [result.body]
+  claim @only_lane_changed(old self, lane)
+  claim identical(self, Buffer { ..old self, lanes: @lanes, released: @released })
+
+  // Assembly never gets a body that lacks a part, nor one that it has had before.
+  claim every part: Text { not @lacks(result.body.number, part) }
+  claim every earlier in old @released { earlier.number != result.body.number }
+
+  // The record names exactly the rules that the sequence now breaks.
+  claim result.breaches == @rules.filter(rule => ends_in_breach(@released, rule))
+
+  breaches = @breaches(lane)
+  body = @lanes[lane].bodies.remove(0)
+  @released.push(body)
+  Release { lane, body, breaches }
+}
