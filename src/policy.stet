@@ -1,0 +1,71 @@
+// The new choice of which body goes to assembly. The buffer says which lanes are allowed, and this
+// module weighs them.
+import ./buffer { Buffer }
+
+// A point is worth one call of lateness.
+const points_per_kept_rule = 10
+const points_per_breach = 30
+const points_per_blocked_lane = 5
+
+// What a release is worth, in points. More is better.
+pub data Score { spacing: Int, lateness: Int, holds: Int }
+
+pub fn Score.total(self) -> Int { @spacing + @lateness + @holds }
+
+pub fn Score.minus(self, other: Score) -> Score {
+  Score {
+    spacing: @spacing - other.spacing,
+    lateness: @lateness - other.lateness,
+    holds: @holds - other.holds,
+  }
+}
+
+// Bodies with options should leave whenever there's room for them. Otherwise they collect at the
+// fronts of the lanes, until nothing else is left and a breach is forced.
+fn spacing_points(buffer: Buffer, lane: Size) -> Int {
+  front = buffer.lanes[lane].bodies[0]
+  applying = buffer.rules.count(rule => front.options.has(rule.option))
+  broken = buffer.breaches(lane).size
+  (applying - broken) * points_per_kept_rule - broken * points_per_breach
+}
+
+// How late the lane's most pressing body would be if the lane had every call from now on. It's
+// negative if they all have time to spare. No release helps a body at or behind a hold.
+fn lateness_points(buffer: Buffer, lane: Size, call: Size) -> Int {
+  bodies = buffer.lanes[lane].bodies
+  var worst = call - Int(bodies[0].due)
+  for depth, body in bodies {
+    if buffer.is_held(body.number) { break }
+    worst = max(worst, call + depth - Int(body.due))
+  }
+
+  worst
+}
+
+// Lane entry doesn't look at holds, so room that's made in a lane with a held body would trap a new
+// body behind it.
+fn hold_points(buffer: Buffer, lane: Size) -> Int {
+  is_blocked = buffer.lanes[lane].bodies.any(body => buffer.is_held(body.number))
+  if is_blocked { -points_per_blocked_lane } else { 0 }
+}
+
+// Scores the release of this lane's front body at this call.
+pub fn score(buffer: Buffer, lane: Size, call: Size) -> Score {
+  require buffer.is_available(lane)
+
+  Score {
+    spacing: spacing_points(buffer, lane),
+    lateness: lateness_points(buffer, lane, call),
+    holds: hold_points(buffer, lane),
+  }
+}
+
+// The allowed lane with the best score. In a tie, the body that was painted first goes.
+pub fn choose(buffer: Buffer, call: Size) -> Size? {
+  claim if result is some(lane) { buffer.may_release(lane) }
+  claim (result is none) == every lane in 0..buffer.lanes.size { not buffer.is_available(lane) }
+
+  buffer.candidates().min_by(lane => {
+    (-score(buffer, lane, call).total(), buffer.lanes[lane].bodies[0].number)
+  })
+}

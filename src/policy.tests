@@ -1,0 +1,48 @@
+import ./helpers { buffer_of }
+
+// The order in which the policy empties these lanes, as far as it can.
+fn order(lanes: [Str]) -> Text {
+  var buffer = buffer_of(lanes)
+  while choose(buffer, buffer.released.size + 1) is some(lane) { _ = buffer.release(lane) }
+  buffer.released.map(body => body.name).join(" ")
+}
+
+test "a tie goes to the body that was painted first" { expect order(["a b", "c"]) == "a b c" }
+
+test "the body that's due soonest goes first" {
+  expect order(["a:9", "b:4294967295", "c:2", "d:0"]) == "d c a b"
+}
+
+test "a late body pulls the ones ahead of it along" {
+  expect order(["a:5", "b:40 c:40 d:3"]) == "b c d a"
+}
+
+test "a late body at or behind a hold pulls nothing along" {
+  expect order(["a:5", "b:9 cH:1 d:1"]) == "a b"
+}
+
+test "a lane with a held body waits, unless its front is much more pressing" {
+  expect order(["a:9 bH", "c:12"]) == "c a"
+  expect order(["a:9 bH", "c:15"]) == "a c"
+}
+
+test "options leave early, so that plain bodies are left to go between them" {
+  expect order(["a b", "cS", "dS"]) == "cS a b dS"
+}
+
+test "no lateness is worth a breach that could be avoided" {
+  expect order(["aS:0 bS:0", "c:4294967295 d:4294967295"]) == "aS c d bS"
+}
+
+test "a forced breach breaks as few rules as lateness allows" {
+  expect order(["aST:1 bST:40", "cS:45"]) == "aST cS bST"
+  expect order(["aST:1 bST:2", "cS:45"]) == "aST bST cS"
+}
+
+test "nothing is chosen from lanes that are empty or held" { expect order(["", "aH b"]) == "" }
+
+test "a score has a part for each concern" {
+  var buffer = buffer_of(["aS", "bST:7 c:5 dH:1"])
+  _ = buffer.release(0)
+  expect score(buffer, 1, 6) == Score { spacing: 10 - 30, lateness: 2, holds: -5 }
+}
