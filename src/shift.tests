@@ -1,0 +1,67 @@
+const sample = """
+  # Monday, early
+  lanes 2 3
+  space sunroof 1 in 3
+
+  paint A#1 due 4 sunroof  # a rush order
+  paint B due 0
+  hold B seats
+  call
+  supply B seats
+  """
+
+test "every kind of line is read, however the file's lines end" {
+  shift = parse(each(sample, "\u{feff}" + sample.replace("\n", "\r\n") + "\r\n"))
+  seats = Hold { body: 1, part: "seats" }
+
+  expect shift.capacities == [2, 3]
+  expect shift.rules == [Rule { option: "sunroof", limit: 1, window: 3 }]
+  expect shift.events == [
+    :paint(Body { number: 0, name: "A#1", due: 4, options: ["sunroof"] }),
+    :paint(Body { number: 1, name: "B", due: 0, options: [] }),
+    :hold(seats),
+    :call,
+    :supply(seats),
+  ]
+}
+
+// The line that's refused, and why. A semicolon stands for a line's end.
+fn refusal(text: Str) -> Text {
+  _ = parse(text.replace(";", "\n")) catch e { return "{e.line_number} {e.problem.name}" }
+  "accepted"
+}
+
+test refusal {
+  ""                                         => "1 no_lanes"
+  "call;lanes 1"                             => "1 no_lanes"
+  "lanes"                                    => "1 bad_lanes"
+  "lanes 2 0"                                => "1 bad_lanes"
+  "lanes 4294967296"                         => "1 bad_lanes"
+  "lanes 4294967295"                         => "accepted"
+  "lanes 1;lanes 1"                          => "2 repeated_lanes"
+  "lanes 1;;release"                         => "3 unknown_line"
+  "lanes 1;call 2"                           => "2 bad_call"
+  "lanes 1;space s 1 of 2"                   => "2 bad_space"
+  "lanes 1;space s 0 in 2"                   => "2 bad_space"
+  "lanes 1;space s 2 in 2"                   => "2 bad_space"
+  "lanes 1;space s 1 in 2;space s 1 in 2"    => "3 repeated_rule"
+  "lanes 1;space s 1 in 2;space s 2 in 5"    => "accepted"
+  "lanes 1;call;space s 1 in 2"              => "3 late_rule"
+  "lanes 1;paint A"                          => "2 bad_paint"
+  "lanes 1;paint A due -1"                   => "2 bad_paint"
+  "lanes 1;paint A\x1b due 1"                => "2 not_text"
+  "lanes 1;paint A due 1 sunrof"             => "2 unknown_option"
+  "lanes 1;paint A due 1;call;paint A due 2" => "4 repeated_body"
+  "lanes 1;hold A seats;paint A due 1"       => "2 unknown_body"
+  "lanes 1;paint A due 1;hold A"             => "3 bad_hold"
+  "lanes 1;paint A due 1;hold A x;hold A x"  => "4 repeated_hold"
+  "lanes 1;paint A due 1;hold A x;supply A y" => "4 unknown_hold"
+  "lanes 1;paint A due 1;hold A x;supply A x;hold A x" => "accepted"
+}
+
+test "damaged input is read or refused, and never panics" (position: u16, new_byte: u8?) {
+  var input = copy sample.bytes
+  index = Int(position) % input.size
+  if new_byte is some(byte) { input[index] = byte } else { input.truncate(index) }
+  _ = parse(input) catch e { expect 1 <= e.line_number <= 10 }
+}
