@@ -18,6 +18,15 @@ static void push_last(struct lc_queue *queue, struct lc_body *body) {
   queue->size++;
 }
 
+static void push_first(struct lc_queue *queue, struct lc_body *body) {
+  body->prev = NULL;
+  body->next = queue->first;
+  if (queue->first) queue->first->prev = body;
+  else queue->last = body;
+  queue->first = body;
+  queue->size++;
+}
+
 static struct lc_body *unlink_body(struct lc_queue *queue, struct lc_body *body) {
   if (body->prev) body->prev->next = body->next;
   else queue->first = body->next;
@@ -50,6 +59,7 @@ struct lanectl *lc_open(const unsigned long *capacities, long lane_count,
     lc->rules[rule] = rules[rule];
     if (rules[rule].window > lc->recent.capacity) lc->recent.capacity = rules[rule].window;
   }
+  lc->undo_lane = LC_NO_LANE;
   return lc;
 }
 
@@ -89,6 +99,7 @@ long lc_enter(struct lanectl *lc, long id, const unsigned char *needs) {
   body->needs = allocate(lc->rule_count, 1);
   memcpy(body->needs, needs, lc->rule_count);
   push_last(&lc->lanes[lane], body);
+  lc->undo_lane = LC_NO_LANE; /* The released body's place may be taken now. */
   return lane;
 }
 
@@ -145,6 +156,7 @@ static void release_from(struct lanectl *lc, long lane) {
 
   if (lc->recent.size == lc->recent.capacity) free_first(&lc->recent);
   push_last(&lc->recent, unlink_body(queue, queue->first));
+  lc->undo_lane = lane;
 }
 
 long lc_release(struct lanectl *lc) {
@@ -152,4 +164,14 @@ long lc_release(struct lanectl *lc) {
 
   if (lane != LC_NO_LANE) release_from(lc, lane);
   return lane;
+}
+
+int lc_overrule(struct lanectl *lc, long lane) {
+  if (lc->undo_lane == LC_NO_LANE || lane == lc->undo_lane) return 0;
+  if (lane < 0 || lane >= lc->lane_count) return 0;
+  if (!lc->lanes[lane].first || lc->lanes[lane].first->is_held) return 0;
+
+  push_first(&lc->lanes[lc->undo_lane], unlink_body(&lc->recent, lc->recent.last));
+  release_from(lc, lane);
+  return 1;
 }

@@ -32,6 +32,7 @@ struct lanectl {
   struct lc_rule *rules;
   size_t rule_count;
   struct lc_queue recent; /* The latest releases, oldest first, as many as the longest window. */
+  long undo_lane;         /* The lane of the last release, while that can still be overruled. */
 };
 
 struct lanectl *lc_open(const unsigned long *capacities, long lane_count,
@@ -47,5 +48,10 @@ int lc_set_held(struct lanectl *lc, long id, int is_held);
 
 /* Releases a body and returns its lane, or LC_NO_LANE if every lane is empty or held. */
 long lc_release(struct lanectl *lc);
+
+/* Puts the body that was just released back at the front of its lane, and releases from `lane` in
+ * its place. Returns 0, and changes nothing, if that lane is the same one, empty or held, or if a
+ * body has entered since. */
+int lc_overrule(struct lanectl *lc, long lane);
 
 #endif

@@ -46,6 +46,10 @@ static IntOrNone controller_Controller_release(Controller *self) {
   return lane_or_none(lc_release(unwrap(self)));
 }
 
+static bool controller_Controller_overrule(Controller *self, int64_t lane) {
+  return lc_overrule(unwrap(self), lane);
+}
+
 static State controller_Controller_state(Controller *self) {
   const struct lanectl *lc = unwrap(self);
   State state = {0};

@@ -22,5 +22,9 @@ pub port Controllers {
   // Releases a body, and returns its lane. It's none if no body can leave.
   Controller.release(edit self) -> Size?
 
+  // Takes back the release that was just made, and releases from this lane in its place. Returns
+  // false, and changes nothing, if it can't.
+  Controller.overrule(edit self, lane: Size) -> Bool
+
   Controller.state(self) -> State
 }

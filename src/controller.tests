@@ -55,3 +55,31 @@ test "it works with no rules, and with the largest numbers" {
   expect controller.enter(1 << 40, []) == 0 and controller.release() == 0
   expect controller.state() == State { lanes: [[]], recent: [1 << 40] }
 }
+
+test "an overruled body returns to its front, and is forgotten as a release" {
+  var controller = two_lanes()
+  expect controller.release() == 0 and controller.overrule(1)
+  expect bodies_in(controller) == [[0, 1], []] and controller.state().recent == [2]
+}
+
+test "an overrule that makes no sense changes nothing" {
+  var controller = two_lanes()
+  expect not controller.overrule(1)  // Nothing has been released.
+  expect controller.release() == 0
+
+  lane: Size = match each("same", "absent", "held", "entered") {
+    "same" => 0
+    "absent" => 2
+    "held" => {
+      expect controller.set_held(2, true)
+      1
+    }
+    else => {
+      expect controller.enter(3, [0]) == 0
+      1
+    }
+  }
+
+  before = controller.state()
+  expect not controller.overrule(lane) and controller.state() == before
+}
