@@ -47,6 +47,14 @@ pub fn Buffer.has_room(self, lane: Size) -> Bool {
   lane < @lanes.size and @lanes[lane].bodies.size < @lanes[lane].capacity
 }
 
+pub fn Buffer.is_full(self) -> Bool { @lanes.all(lane => lane.bodies.size == lane.capacity) }
+
+pub fn Buffer.is_in_lane(self, number: Size) -> Bool {
+  @lanes.any(lane => lane.bodies.any(body => body.number == number))
+}
+
+pub fn Buffer.has_left(self, number: Size) -> Bool { number < @entered and not @is_in_lane(number) }
+
 // Moves the next waiting body to the back of a lane.
 pub fn Buffer.enter(edit self, lane: Size) {
   proved require @entered < @painted.size and @has_room(lane)

@@ -1,0 +1,134 @@
+// Runs a shift through both controllers. Nothing is proved about the old one, so each of its
+// answers is checked before the buffer acts on it.
+import ./buffer { Buffer, Release }
+import ./controller { Controller, Ratio, Slot, State }
+import ./policy { Score }
+import ./shift { Hold, Shift }
+import ./spacing { Body }
+
+pub data Choice { lane: Size, body: Body }
+
+// `gain` is the new choice's score less the old one's, in the state that both chose from.
+pub data Difference { new_choice: Choice, old_choice: Choice, gain: Score }
+
+pub data Delivery { call: Size, release: Release, difference: Difference? }
+
+pub type Step =
+  | delivery(Delivery)
+  | empty_call(Size)
+  | late_hold(Hold)  // The body had already left.
+
+pub data Outcome { buffer: Buffer, steps: List<Step> = [], calls: Size = 0 }
+
+pub table Fault | message: LogLine {
+  bad_entry     | "didn't assign a lane that has room"
+  lost_body     | "doesn't know a body that's in its lanes"
+  bad_release   | "didn't choose an available front body"
+  not_realigned | "refused to be realigned"
+  out_of_step   | "has different lanes, holds or recent releases"
+}
+
+pub data ControllerFault { calls: Size, fault: Fault }
+
+pub fn run(shift: Shift) -> Outcome {
+  ratios = shift.rules.map(rule => Ratio { limit: rule.limit, window: rule.window })
+  var controller = Controller.open(shift.capacities.map(capacity => u32(capacity)), ratios)
+  var outcome = Outcome { buffer: Buffer.new(shift.capacities, shift.rules) }
+  outcome.play(edit controller, shift) catch fault {
+    fail ControllerFault { calls: outcome.calls, fault }
+  }
+
+  outcome
+}
+
+fn Outcome.play(edit self, edit controller: Controller, shift: Shift) {
+  for event in shift.events {
+    match event {
+      :paint(body) => {
+        @buffer.paint(body)
+        fill_lanes(edit @buffer, edit controller)
+      }
+      :hold(hold) => {
+        if @buffer.has_left(hold.body) { @steps.push(:late_hold(hold)) }
+        @buffer.hold(hold.body, hold.part)
+        share_hold(@buffer, edit controller, hold.body)
+      }
+      :supply(hold) => {
+        @buffer.supply(hold.body, hold.part)
+        share_hold(@buffer, edit controller, hold.body)
+      }
+      :call => @answer_call(edit controller)
+    }
+  }
+
+  // After the last event, assembly goes on calling for as long as a body can leave.
+  while not @buffer.candidates().is_empty() { @answer_call(edit controller) }
+  check_aligned(@buffer, controller)
+}
+
+// Has the old controller assign lanes to the waiting bodies, while there's room.
+fn fill_lanes(edit buffer: Buffer, edit controller: Controller) {
+  while buffer.entered < buffer.painted.size and not buffer.is_full() {
+    body = buffer.painted[buffer.entered]
+    var rules = List<Size>()
+    for at, rule in buffer.rules {
+      if body.options.has(rule.option) { rules.push(at) }
+    }
+
+    lane = controller.enter(body.number, rules) else fail Fault.bad_entry
+    if not buffer.has_room(lane) { fail Fault.bad_entry }
+    buffer.enter(lane)
+    if buffer.is_held(body.number) { share_hold(buffer, edit controller, body.number) }
+  }
+}
+
+// The old controller has one flag for all of a body's missing parts, and only while it's in a lane.
+fn share_hold(buffer: Buffer, edit controller: Controller, number: Size) {
+  if buffer.is_in_lane(number) and not controller.set_held(number, buffer.is_held(number)) {
+    fail Fault.lost_body
+  }
+}
+
+fn Outcome.answer_call(edit self, edit controller: Controller) {
+  check_aligned(@buffer, controller)
+  @calls += 1
+
+  old_answer = controller.release()
+  new_lane = policy.choose(@buffer, @calls) else {
+    if old_answer is not none { fail Fault.bad_release }
+    return @steps.push(:empty_call(@calls))
+  }
+
+  old_lane = old_answer else fail Fault.bad_release
+  if not @buffer.is_available(old_lane) { fail Fault.bad_release }
+
+  difference = compare(@buffer, @calls, new_lane, old_lane)
+  if new_lane != old_lane and not controller.overrule(new_lane) { fail Fault.not_realigned }
+
+  release = @buffer.release(new_lane)
+  @steps.push(:delivery(Delivery { call: @calls, release, difference }))
+  fill_lanes(edit @buffer, edit controller)
+}
+
+fn compare(buffer: Buffer, call: Size, new_lane: Size, old_lane: Size) -> Difference? {
+  if new_lane == old_lane { return none }
+
+  Difference {
+    new_choice: Choice { lane: new_lane, body: buffer.lanes[new_lane].bodies[0] },
+    old_choice: Choice { lane: old_lane, body: buffer.lanes[old_lane].bodies[0] },
+    gain: policy.score(buffer, new_lane, call).minus(policy.score(buffer, old_lane, call)),
+  }
+}
+
+// A comparison only means something if both controllers start from the same state.
+fn check_aligned(buffer: Buffer, controller: Controller) {
+  remembered = buffer.rules.map(rule => rule.window).max() else 1
+  expected = State {
+    lanes: buffer.lanes.map(lane => {
+      lane.bodies.map(body => Slot { body: body.number, is_held: buffer.is_held(body.number) })
+    }),
+    recent: buffer.released.last_items(remembered).map(body => body.number),
+  }
+
+  if controller.state() != expected { fail Fault.out_of_step }
+}

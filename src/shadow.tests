@@ -1,0 +1,85 @@
+// These tests run the real C code, apart from the answers that they replace.
+import ./controller { Controllers }
+import ./shift as shifts
+
+// A semicolon stands for a line's end.
+fn play(text: Str) -> Outcome { run(shifts.parse(text.replace(";", "\n"))) }
+
+// A word for each step. "B/A" is a release of B where the old controller chose A.
+fn story(text: Str) -> Text {
+  words = play(text).steps.map(step => match step {
+    :delivery(delivery) => if delivery.difference is some(difference) {
+      "{delivery.release.body.name}/{difference.old_choice.body.name}"
+    } else {
+      delivery.release.body.name
+    }
+    :empty_call(_) => "empty"
+    :late_hold(_) => "late"
+  })
+
+  words.join(" ")
+}
+
+const rush = "lanes 1 1;paint A due 9;paint B due 1"
+
+test "a differing choice is scored, and the body that was passed over still leaves" {
+  expect story(rush) == "B/A A"
+  expect play(rush).steps[0] is :delivery(delivery)
+    and delivery.difference?.gain == Score { spacing: 0, lateness: 8, holds: 0 }
+}
+
+test "one disagreement doesn't hide the next" {
+  expect story("lanes 1 1 1;paint A due 9;paint B due 2;paint C due 1") == "C/A B/A A"
+}
+
+test "the old controller spaces its next choice from what really left" {
+  // Had it remembered A in place of B, it would take C, which is older than D, at the second call.
+  shift = "lanes 1 1 1;space roof 1 in 2;paint A due 9;paint B due 1 roof;paint C due 9 roof;"
+  expect story(shift + "call;hold A seats;paint D due 9;call") == "B/A D C"
+}
+
+test "a body waits for room, and keeps its hold as it enters" {
+  shift = "lanes 1;paint A due 1;paint B due 2;hold B seats;call;call;supply B seats"
+  expect story(shift) == "A empty B"
+}
+
+test "a hold on a body that has left is noted, and changes nothing" {
+  expect story("lanes 2;paint A due 1;paint B due 2;call;hold A seats;supply A seats") == "A late B"
+}
+
+test "a hold that's never cleared keeps its body, and those behind it" {
+  outcome = play("lanes 2;paint A due 1;paint B due 2;paint C due 3;hold A seats")
+  expect outcome.steps.is_empty() and outcome.buffer.waiting().size == 1
+}
+
+test "a lane that's full, absent or withheld is refused" {
+  Controllers.enter.answer_next(some(0))
+  Controllers.enter.answer_next(each(some(0), some(2), none))
+  expect play(rush) fails ControllerFault { calls: 0, fault: :bad_entry }
+}
+
+test "a release from a lane that's held, empty or absent is refused, and so is none" {
+  Controllers.release.answer_next(each(some(0), some(2), some(3), none))
+  expect play("lanes 1 1 1;paint A due 1;paint B due 1;hold A seats") fails ControllerFault {
+    calls: 1,
+    fault: :bad_release,
+  }
+}
+
+test "a release from an empty buffer is refused" {
+  Controllers.release.answer_next(some(0))
+  expect play("lanes 1;call") fails ControllerFault { calls: 1, fault: :bad_release }
+}
+
+test "a realignment that's refused, or only said to be done, stops the run" {
+  (answer, fault) = each((false, Fault.not_realigned), (true, Fault.out_of_step))
+  Controllers.overrule.answer_next(answer)
+  expect play(rush) fails ControllerFault { calls: 1, fault: found } and found == fault
+}
+
+test "a hold that's refused, or only said to be set, stops the run" {
+  (answer, fault) = each((false, Fault.lost_body), (true, Fault.out_of_step))
+  Controllers.set_held.answer_next(answer)
+  expect play(rush + ";hold A seats") fails ControllerFault { calls: 0, fault: found }
+    and found == fault
+}
