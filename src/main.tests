@@ -1,0 +1,96 @@
+// These tests run the real main, and the real C code, on a simulated machine.
+import server/scenarios { CommandResult, run_command }
+import ./controller { Controllers }
+
+const short_shift: [u8] = embed "../examples/short.shift"
+
+fn with_tool(scene: fn()) { scenarios.run(main, autostart: false, files: [], scene) }
+
+test "the README's example" with scenarios {
+  with_tool(() => {
+    scenarios.write_file("short.shift", short_shift)
+    expect run_command("short.shift") == CommandResult {
+      stdout: """
+        call 1: B from lane 2
+          differs: new B, old A, score +18 (spacing +10, lateness +3, holds +5)
+        call 2: E from lane 3, 1 call late
+          differs: new E, old A, score +8 (spacing 0, lateness +3, holds +5)
+        call 3: A from lane 1
+        call 4: D from lane 2, 2 calls late
+        call 5: C from lane 1
+        call 6: F from lane 2
+          breach: F breaks sunroof 1 in 3
+
+        released: 6 of 6
+        empty calls: 0
+        breaches: 1
+        late bodies: 2, by 3 calls in all
+        differing choices: 2, scoring +26 in all
+
+        """,
+    }
+  })
+}
+
+test "holds that come too late or are never cleared are reported" with scenarios {
+  input = """
+    lanes 2
+    paint A due 1
+    paint B due 2
+    paint C due 3
+    paint D due 4
+    hold B seats
+    hold B harness
+    call
+    hold A mirror
+    call
+    """
+
+  with_tool(() => {
+    expect run_command("-", input: input) == CommandResult {
+      exit_code: 1,
+      stdout: """
+        call 1: A from lane 1
+        too late: A left before its hold for mirror
+        call 2: no body can leave
+        stranded: B in lane 1, held for harness and seats
+        stranded: C in lane 1, behind a hold
+        stranded: D waiting for a lane, behind a hold
+
+        released: 1 of 4
+        empty calls: 1
+        breaches: 0
+        late bodies: 0, by 0 calls in all
+        differing choices: 0, scoring 0 in all
+
+        """,
+    }
+  })
+}
+
+test "a shift with no bodies has only totals" with scenarios {
+  with_tool(() => {
+    result = run_command("-", input: "lanes 1")
+    expect result.exit_code == 0 and result.stdout.starts_with("released: 0 of 0\n")
+  })
+}
+
+test "a shift that can't be used prints no report" with scenarios {
+  with_tool(() => {
+    expect run_command("absent")
+      == CommandResult { exit_code: 2, stderr: "lanes: \"absent\": no such file or folder\n" }
+    expect run_command("-", input: "lanes 1\ncall\nhold A seats\n")
+      == CommandResult { exit_code: 2, stderr: "lanes: line 3: this body hasn't been painted\n" }
+    expect run_command("").exit_code == 2
+  })
+}
+
+test "a fault of the old controller prints no report" with scenarios {
+  Controllers.release.answer_next(some(7))
+  with_tool(() => {
+    expect run_command("-", input: "lanes 1\npaint A due 1\n") == CommandResult {
+      exit_code: 3,
+      stderr: "lanes: at call 1, the old controller didn't choose an available front body\n",
+    }
+  })
+}

@@ -1,0 +1,12 @@
+#!/bin/sh
+# Runs the built program, with its C code in the sandbox, on a file and on a pipe.
+set -eu
+printf 'lanes 1 1\npaint A due 9\npaint B due 1\n' > shift
+"$PROGRAM" shift > report
+grep -qx '  differs: new B, old A, score +8 (spacing 0, lateness +8, holds 0)' report
+grep -qx 'released: 2 of 2' report
+
+status=0
+{ cat shift; echo 'hold A seats'; } | "$PROGRAM" - > report || status=$?
+test "$status" = 1
+grep -qx 'stranded: A in lane 1, held for seats' report
