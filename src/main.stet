@@ -8,10 +8,11 @@ import ./shift
 
 // Runs a shift through the old and the new lane controller, and scores the choices that differ.
 data Options {
-  file: cli.FileOrDash,  // the shift, or - for standard input
+  file: cli.FileOrDash,      // the shift, or - for standard input
+  lead: shadow.Lead = :new,  // whose choice is released when they differ
 }
 
-Options is cli.Cli { file as "SHIFT" }
+Options is cli.Cli { file as "SHIFT", lead as "--lead" }
 
 fn main() -> u8 {
   options = cli.read<Options>("lanes") catch e { return cli.report(e) }
@@ -23,7 +24,7 @@ fn main() -> u8 {
     return io.report(2, "lanes: line {e.line_number}: {e.problem.message}")
   }
 
-  outcome = shadow.run(parsed) catch e {
+  outcome = shadow.run(parsed, options.lead) catch e {
     return io.report(3, "lanes: at call {e.calls}, the old controller {e.fault.message}")
   }
 

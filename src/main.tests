@@ -68,6 +68,17 @@ test "holds that come too late or are never cleared are reported" with scenarios
   })
 }
 
+test "--lead says whose choice is released" with scenarios {
+  input = "lanes 1 1\npaint A due 9\npaint B due 1\n"
+  differs = "  differs: new B, old A, score +8 (spacing 0, lateness +8, holds 0)"
+  with_tool(() => {
+    expect run_command("- --lead new", input: input).stdout.lines()[..3]
+      == ["call 1: B from lane 2", differs, "call 2: A from lane 1"]
+    expect run_command("- --lead old", input: input).stdout.lines()[..3]
+      == ["call 1: A from lane 1", differs, "call 2: B from lane 2, 1 call late"]
+  })
+}
+
 test "a shift with no bodies has only totals" with scenarios {
   with_tool(() => {
     result = run_command("-", input: "lanes 1")

@@ -6,6 +6,9 @@ import ./policy { Score }
 import ./shift { Hold, Shift }
 import ./spacing { Body }
 
+// Whose choice is released. The other controller is realigned to it.
+pub type Lead = new | old
+
 pub data Choice { lane: Size, body: Body }
 
 // `gain` is the new choice's score less the old one's, in the state that both chose from.
@@ -20,28 +23,29 @@ pub type Step =
 
 pub data Outcome { buffer: Buffer, steps: List<Step> = [], calls: Size = 0 }
 
-pub table Fault | message: LogLine {
-  bad_entry     | "didn't assign a lane that has room"
-  lost_body     | "doesn't know a body that's in its lanes"
-  bad_release   | "didn't choose an available front body"
-  not_realigned | "refused to be realigned"
-  out_of_step   | "has different lanes, holds or recent releases"
+pub table Fault   | message: LogLine {
+  bad_entry       | "didn't assign a lane that has room"
+  lost_body       | "doesn't know a body that's in its lanes"
+  bad_release     | "didn't choose an available front body"
+  needless_breach | "would break a spacing rule that another front body keeps"
+  not_realigned   | "refused to be realigned"
+  out_of_step     | "has different lanes, holds or recent releases"
 }
 
 pub data ControllerFault { calls: Size, fault: Fault }
 
-pub fn run(shift: Shift) -> Outcome {
+pub fn run(shift: Shift, lead: Lead) -> Outcome {
   ratios = shift.rules.map(rule => Ratio { limit: rule.limit, window: rule.window })
   var controller = Controller.open(shift.capacities.map(capacity => u32(capacity)), ratios)
   var outcome = Outcome { buffer: Buffer.new(shift.capacities, shift.rules) }
-  outcome.play(edit controller, shift) catch fault {
+  outcome.play(edit controller, shift, lead) catch fault {
     fail ControllerFault { calls: outcome.calls, fault }
   }
 
   outcome
 }
 
-fn Outcome.play(edit self, edit controller: Controller, shift: Shift) {
+fn Outcome.play(edit self, edit controller: Controller, shift: Shift, lead: Lead) {
   for event in shift.events {
     match event {
       :paint(body) => {
@@ -57,12 +61,12 @@ fn Outcome.play(edit self, edit controller: Controller, shift: Shift) {
         @buffer.supply(hold.body, hold.part)
         share_hold(@buffer, edit controller, hold.body)
       }
-      :call => @answer_call(edit controller)
+      :call => @answer_call(edit controller, lead)
     }
   }
 
   // After the last event, assembly goes on calling for as long as a body can leave.
-  while not @buffer.candidates().is_empty() { @answer_call(edit controller) }
+  while not @buffer.candidates().is_empty() { @answer_call(edit controller, lead) }
   check_aligned(@buffer, controller)
 }
 
@@ -89,7 +93,7 @@ fn share_hold(buffer: Buffer, edit controller: Controller, number: Size) {
   }
 }
 
-fn Outcome.answer_call(edit self, edit controller: Controller) {
+fn Outcome.answer_call(edit self, edit controller: Controller, lead: Lead) {
   check_aligned(@buffer, controller)
   @calls += 1
 
@@ -103,9 +107,15 @@ fn Outcome.answer_call(edit self, edit controller: Controller) {
   if not @buffer.is_available(old_lane) { fail Fault.bad_release }
 
   difference = compare(@buffer, @calls, new_lane, old_lane)
-  if new_lane != old_lane and not controller.overrule(new_lane) { fail Fault.not_realigned }
 
-  release = @buffer.release(new_lane)
+  // The new policy keeps no state but the buffer, so releasing there realigns it.
+  lane = match lead {
+    :new => new_lane
+    :old => if @buffer.candidates().has(old_lane) { old_lane } else { fail Fault.needless_breach }
+  }
+
+  if lane != old_lane and not controller.overrule(lane) { fail Fault.not_realigned }
+  release = @buffer.release(lane)
   @steps.push(:delivery(Delivery { call: @calls, release, difference }))
   fill_lanes(edit @buffer, edit controller)
 }

@@ -3,7 +3,9 @@ import ./controller { Controllers }
 import ./shift as shifts
 
 // A semicolon stands for a line's end.
-fn play(text: Str) -> Outcome { run(shifts.parse(text.replace(";", "\n"))) }
+fn play(text: Str, lead: Lead = :new) -> Outcome {
+  run(shifts.parse(text.replace(";", "\n")), lead)
+}
 
 // A word for each step. "B/A" is a release of B where the old controller chose A.
 fn story(text: Str) -> Text {
@@ -83,3 +85,25 @@ test "a hold that's refused, or only said to be set, stops the run" {
   expect play(rush + ";hold A seats") fails ControllerFault { calls: 0, fault: found }
     and found == fault
 }
+
+test "when the old controller leads, its choice is released and the new one is still scored" {
+  outcome = play("lanes 1 1 1;paint A due 9;paint B due 2;paint C due 1", :old)
+  expect outcome.buffer.released.map(body => body.name) == ["A", "B", "C"]
+
+  differences =
+    outcome.steps.filter_map(step => if step is :delivery(d) { d.difference } else { none })
+  expect differences.map(found => found.new_choice.body.name) == ["C", "C"]
+  expect differences.map(found => found.gain.total()) == [8, 1]
+}
+
+test "even when it leads, the old controller can't break a rule needlessly" {
+  Controllers.release.answer_next(some(0))
+  Controllers.release.answer_next(some(0))
+  Controllers.state.answer_next(State { lanes: [slots([0, 1]), slots([2])], recent: [] })
+  Controllers.state.answer_next(State { lanes: [slots([1]), slots([2])], recent: [0] })
+
+  shift = "lanes 2 1;space roof 1 in 2;paint A due 1 roof;paint B due 2 roof;paint C due 3"
+  expect play(shift, :old) fails ControllerFault { calls: 2, fault: :needless_breach }
+}
+
+fn slots(bodies: [Size]) -> List<Slot> { bodies.map(body => Slot { body, is_held: false }) }
