@@ -1,0 +1,189 @@
+// Compares whole reports with those of a plain model of the plant and of both controllers. The
+// model follows SPEC.md and README.md, and calls nothing of the program's.
+import random
+import ./shadow { Lead }
+import ./shift
+
+data Car { serial: Int, due: Int, options: List<Text> }
+data Spacing { option: Text, limit: Int, window: Int }
+
+type Plant {
+  old_leads: Bool,
+  capacities: List<Int>,
+  rules: List<Spacing>,
+  lanes: List<List<Car>>,
+  queue: List<Car> = [],
+  gone: List<Car> = [],
+  holds: List<(Int, Text)> = [],
+  call: Int = 0,
+  lines: List<Text> = [],
+  breaches: Int = 0,
+  lateness: List<Int> = [],
+  gains: List<Int> = [],
+}
+
+fn Plant.is_held(self, car: Car) -> Bool { @holds.any(hold => hold.0 == car.serial) }
+
+fn Plant.lanes_where(self, test: fn(Int) -> Bool) -> List<Int> {
+  List.filled_by(@lanes.size, lane => Int(lane)).filter(test)
+}
+
+fn Plant.available(self) -> List<Int> {
+  @lanes_where(lane => @lanes[lane].size > 0 and not @is_held(@lanes[lane][0]))
+}
+
+fn Plant.broken(self, car: Car) -> List<Spacing> {
+  sequence = @gone + [car]
+  @rules.filter(rule => {
+    count = sequence.last_items(rule.window).count(other => other.options.has(rule.option))
+    car.options.has(rule.option) and count > rule.limit
+  })
+}
+
+fn Plant.fill(edit self) {
+  while not @queue.is_empty() {
+    open = @lanes_where(lane => @lanes[lane].size < @capacities[lane])
+    alike =
+      open.filter(lane => @lanes[lane].last() is some(car) and car.options == @queue[0].options)
+    lane = alike.first() else (open.min_by(each_lane => @lanes[each_lane].size) else return)
+    @lanes[lane].push(@queue.remove(0))
+  }
+}
+
+// The points for spacing, lateness and holds.
+fn Plant.points(self, lane: Int) -> List<Int> {
+  cars = @lanes[lane]
+  broken = @broken(cars[0])
+  spacing = @rules
+    .filter(rule => cars[0].options.has(rule.option))
+    .sum(rule => if broken.has(rule) { -30 } else { 10 })
+
+  free = cars.find_where(car => @is_held(car)) else cars.size
+  lateness = List.filled_by(free, depth => @call + depth - cars[depth].due).max()
+  [spacing, lateness else panic("the front is free"), if free < cars.size { -5 } else { 0 }]
+}
+
+fn with_sign(n: Int) -> Text { "{if n > 0 { "+" } else { "" }}{n}" }
+
+fn calls(n: Int) -> Text {
+  if n == 1 { "1 call" } else { "{n} calls" }
+}
+
+fn Plant.answer(edit self) {
+  @call += 1
+  available = @available()
+  if available.is_empty() { return @lines.push("call {@call}: no body can leave") }
+
+  clean = available.filter(lane => @broken(@lanes[lane][0]).is_empty())
+  by_age =
+    (if clean.is_empty() { available } else { clean }).sorted_by(lane => @lanes[lane][0].serial)
+  old_lane = by_age[0]
+  new_lane = by_age.sorted_by(lane => -@points(lane).sum())[0]
+  chosen = if @old_leads { old_lane } else { new_lane }
+
+  car = copy @lanes[chosen][0]
+  late = @call - car.due
+  if late > 0 { @lateness.push(late) }
+  remark = if late > 0 { ", {calls(late)} late" } else { "" }
+  @lines.push("call {@call}: B{car.serial} from lane {chosen + 1}{remark}")
+
+  if new_lane != old_lane {
+    gain = [0, 1, 2].map(part => @points(new_lane)[part] - @points(old_lane)[part])
+    @gains.push(gain.sum())
+    @lines.push(
+      "  differs: new B{@lanes[new_lane][0].serial}, old B{@lanes[old_lane][0].serial}, "
+        + "score {with_sign(gain.sum())} (spacing {with_sign(gain[0])}, "
+        + "lateness {with_sign(gain[1])}, holds {with_sign(gain[2])})"
+    )
+  }
+
+  for rule in @broken(car) {
+    @lines.push("  breach: B{car.serial} breaks {rule.option} {rule.limit} in {rule.window}")
+    @breaches += 1
+  }
+
+  @gone.push(@lanes[chosen].remove(0))
+  @fill()
+}
+
+fn Plant.stranded(self, car: Car, place: Str) -> Text {
+  parts = @holds.filter(hold => hold.0 == car.serial).map(hold => hold.1).sorted().join(" and ")
+  "stranded: B{car.serial} {place}, {if parts == "" { "behind a hold" } else { "held for {parts}" }}"
+}
+
+fn Plant.finish(edit self, painted: Int) -> Text {
+  while not @available().is_empty() { @answer() }
+
+  var lines = copy @lines
+  for at, lane in @lanes {
+    lines.append(lane.map(car => @stranded(car, "in lane {at + 1}")))
+  }
+
+  lines.append(@queue.map(car => @stranded(car, "waiting for a lane")))
+  if not lines.is_empty() { lines.push("") }
+
+  lines.push("released: {@gone.size} of {painted}")
+  lines.push("empty calls: {@call - @gone.size}")
+  lines.push("breaches: {@breaches}")
+  lines.push("late bodies: {@lateness.size}, by {calls(@lateness.sum())} in all")
+  lines.push("differing choices: {@gains.size}, scoring {with_sign(@gains.sum())} in all")
+  lines.join("\n")
+}
+
+const options: List<Text> = ["sunroof", "towbar", "hybrid"]
+
+// Makes up a shift, and returns its text and the model's report of it.
+fn random_shift(seed: u64, old_leads: Bool) -> (Text, Text) {
+  var rng = random.new(seed), rules = List<Spacing>()
+  capacities = List.filled_by(1 + rng.below(5), _ => Int(1 + rng.below(4)))
+  for _ in 0..rng.below(5) {
+    limit = 1 + rng.below(2)
+    rules.push_unique(Spacing {
+      option: options[rng.below(3)],
+      limit,
+      window: limit + 1 + rng.below(4),
+    })
+  }
+
+  var text = "lanes {capacities.map(capacity => "{capacity}").join(" ")}\n"
+  for rule in rules {
+    text.add("space {rule.option} {rule.limit} in {rule.window}\n")
+  }
+
+  var plant = Plant { old_leads, capacities, rules, lanes: capacities.map(_ => List<Car>()) }
+  var painted = 0
+  for _ in 0..rng.below(150) {
+    kind = rng.below(10)
+    if kind < 4 {
+      due = if rng.below(20) == 0 { 4294967295 } else { plant.call + rng.below(15) }
+      fitted =
+        options.filter(option => rules.any(rule => rule.option == option) and rng.below(3) == 0)
+      text.add("paint B{painted} due {due} {fitted.join(" ")}\n")
+      plant.queue.push(Car { serial: painted, due, options: fitted })
+      plant.fill()
+      painted += 1
+    } else if kind < 7 {
+      text.add("call\n")
+      plant.answer()
+    } else if kind < 8 and painted > 0 {
+      serial = painted - 1 - rng.below(min(painted, 8))
+      part = if rng.below(2) == 0 { "seats" } else { "harness" }
+      if plant.holds.has((serial, part)) { continue }
+      text.add("hold B{serial} {part}\n")
+      plant.holds.push((serial, part))
+      if plant.gone.any(car => car.serial == serial) {
+        plant.lines.push("too late: B{serial} left before its hold for {part}")
+      }
+    } else if not plant.holds.is_empty() {
+      (serial, part) = plant.holds.remove(rng.below(plant.holds.size))
+      text.add("supply B{serial} {part}\n")
+    }
+  }
+
+  (text, plant.finish(painted))
+}
+
+test "a random shift's report is the model's" (seed: u64, lead: Lead) {
+  (text, expected) = random_shift(seed, lead == :old)
+  expect render(shadow.run(shift.parse(text), lead)) == expected
+}
