@@ -28,6 +28,12 @@ pub fn render(outcome: Outcome) -> Text {
 
 fn calls_late(delivery: Delivery) -> Int { max(delivery.call - Int(delivery.release.body.due), 0) }
 
+// `with_noun` would put commas in a large number, which a script that reads the report could
+// misread.
+fn count_of_calls(count: Int) -> Text {
+  if count == 1 { "1 call" } else { "{count} calls" }
+}
+
 fn signed(points: Int) -> Text {
   if points > 0 { "+{points}" } else { "{points}" }
 }
@@ -35,7 +41,7 @@ fn signed(points: Int) -> Text {
 fn delivery_lines(delivery: Delivery) -> List<Text> {
   release = delivery.release
   late = calls_late(delivery)
-  remark = if late > 0 { ", {late.with_noun("call", "calls")} late" } else { "" }
+  remark = if late > 0 { ", {count_of_calls(late)} late" } else { "" }
   var lines: List<Text> = [
     "call {delivery.call}: {release.body.name} from lane {release.lane + 1}{remark}",
   ]
@@ -83,7 +89,7 @@ fn total_lines(outcome: Outcome, deliveries: [Delivery]) -> List<Text> {
     "released: {deliveries.size} of {outcome.buffer.painted.size}",
     "empty calls: {outcome.steps.count(step => step is :empty_call(_))}",
     "breaches: {deliveries.sum(delivery => delivery.release.breaches.size)}",
-    "late bodies: {late_bodies}, by {late_calls.with_noun("call", "calls")} in all",
+    "late bodies: {late_bodies}, by {count_of_calls(late_calls)} in all",
     "differing choices: {gains.size}, scoring {signed(gains.sum(gain => gain.total()))} in all",
   ]
 }

@@ -187,3 +187,9 @@ test "a random shift's report is the model's" (seed: u64, lead: Lead) {
   (text, expected) = random_shift(seed, lead == :old)
   expect render(shadow.run(shift.parse(text), lead)) == expected
 }
+
+test "a large number is printed as plain digits" {
+  text = "lanes 1\n" + "call\n".repeat(1233) + "paint A due 0"
+  lines = render(shadow.run(shift.parse(text), :new))
+  expect lines.contains("A from lane 1, 1234 calls late") and lines.contains("by 1234 calls in all")
+}
