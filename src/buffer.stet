@@ -27,9 +27,14 @@ pub type Buffer {
       == Int(0 <= number < @entered)
   }
 
-spec fn copies(bodies: [Body], number: Int) -> Int { bodies.count(body => body.number == number) }
+pub spec fn copies(bodies: [Body], number: Int) -> Int {
+  bodies.count(body => body.number == number)
+}
 
 pub fn Buffer.new(capacities: [Capacity], rules: [Rule]) -> Buffer {
+  claim result.rules == rules and result.lanes.map(lane => lane.capacity) == capacities
+  claim result.painted.is_empty() and result.released.is_empty()
+
   Buffer { rules: copy rules, lanes: capacities.map(capacity => Lane { capacity, bodies: [] }) }
 }
 
@@ -94,6 +99,8 @@ pub fn Buffer.supply(edit self, number: Size, part: Str) {
 }
 
 pub fn Buffer.is_held(self, number: Size) -> Bool {
+  claim result == any part: Text { @lacks(number, part) }
+
   @missing.get(number) is some(parts) and not parts.is_empty()
 }
 
@@ -134,6 +141,22 @@ pub fn Buffer.candidates(self) -> List<Size> {
   available = List.filled_by(@lanes.size, lane => Size(lane)).filter(lane => @is_available(lane))
   clean = available.filter(lane => @breaches(lane).is_empty())
   if clean.is_empty() { available } else { clean }
+}
+
+// No body can leave and none can enter.
+pub spec fn Buffer.is_at_rest(self) -> Bool {
+  (@entered == @painted.size or @is_full())
+    and every lane in 0..@lanes.size { not @is_available(lane) }
+}
+
+// Only a hold can keep a body in a buffer that has come to rest.
+pub proof fn all_leave_unless_held(buffer: Buffer) {
+  require buffer.lanes.size > 0 and buffer.is_at_rest()
+  require every lane in buffer.lanes {
+    every body in lane.bodies { not buffer.is_held(body.number) }
+  }
+
+  claim every body in buffer.painted { copies(buffer.released, body.number) == 1 }
 }
 
 pub fn Buffer.release(edit self, lane: Size) -> Release {

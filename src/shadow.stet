@@ -35,6 +35,8 @@ pub table Fault   | message: LogLine {
 pub data ControllerFault { calls: Size, fault: Fault }
 
 pub fn run(shift: Shift, lead: Lead) -> Outcome {
+  claim if succeeds { result.buffer.is_at_rest() }
+
   ratios = shift.rules.map(rule => Ratio { limit: rule.limit, window: rule.window })
   var controller = Controller.open(shift.capacities.map(capacity => u32(capacity)), ratios)
   var outcome = Outcome { buffer: Buffer.new(shift.capacities, shift.rules) }
@@ -46,7 +48,12 @@ pub fn run(shift: Shift, lead: Lead) -> Outcome {
 }
 
 fn Outcome.play(edit self, edit controller: Controller, shift: Shift, lead: Lead) {
+  proved require is_filled(@buffer)
+  claim if succeeds { @buffer.is_at_rest() }
+
   for event in shift.events {
+    invariant is_filled(@buffer)
+
     match event {
       :paint(body) => {
         @buffer.paint(body)
@@ -66,12 +73,23 @@ fn Outcome.play(edit self, edit controller: Controller, shift: Shift, lead: Lead
   }
 
   // After the last event, assembly goes on calling for as long as a body can leave.
-  while not @buffer.candidates().is_empty() { @answer_call(edit controller, lead) }
+  while not @buffer.candidates().is_empty() {
+    invariant is_filled(@buffer)
+
+    @answer_call(edit controller, lead)
+  }
+
   check_aligned(@buffer, controller)
+}
+
+spec fn is_filled(buffer: Buffer) -> Bool {
+  buffer.entered == buffer.painted.size or buffer.is_full()
 }
 
 // Has the old controller assign lanes to the waiting bodies, while there's room.
 fn fill_lanes(edit buffer: Buffer, edit controller: Controller) {
+  claim if succeeds { is_filled(buffer) }
+
   while buffer.entered < buffer.painted.size and not buffer.is_full() {
     body = buffer.painted[buffer.entered]
     var rules = List<Size>()
@@ -94,6 +112,16 @@ fn share_hold(buffer: Buffer, edit controller: Controller, number: Size) {
 }
 
 fn Outcome.answer_call(edit self, edit controller: Controller, lead: Lead) {
+  proved require is_filled(@buffer)
+  claim if succeeds { is_filled(@buffer) }
+
+  // A call goes empty only if no body can leave, and otherwise it releases just one.
+  claim if succeeds {
+    @buffer.released.size
+      == old @buffer.released.size
+        + Int(old (any lane in 0..@buffer.lanes.size { @buffer.is_available(lane) }))
+  }
+
   check_aligned(@buffer, controller)
   @calls += 1
 
