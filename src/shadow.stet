@@ -52,8 +52,6 @@ fn Outcome.play(edit self, edit controller: Controller, shift: Shift, lead: Lead
   claim if succeeds { @buffer.is_at_rest() }
 
   for event in shift.events {
-    invariant is_filled(@buffer)
-
     match event {
       :paint(body) => {
         @buffer.paint(body)
@@ -73,11 +71,7 @@ fn Outcome.play(edit self, edit controller: Controller, shift: Shift, lead: Lead
   }
 
   // After the last event, assembly goes on calling for as long as a body can leave.
-  while not @buffer.candidates().is_empty() {
-    invariant is_filled(@buffer)
-
-    @answer_call(edit controller, lead)
-  }
+  while not @buffer.candidates().is_empty() { @answer_call(edit controller, lead) }
 
   check_aligned(@buffer, controller)
 }
