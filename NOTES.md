@@ -1,9 +1,10 @@
 # Notes
 
 ## Open questions
-- **Whose choice stands when the two differ?** The spec says both "shadows" and "replacing". The new choice is released, and the old controller is realigned to it.
+- **Whose choice stands when the two differ?** The spec says both "shadows" and "replacing". The new choice is released, and the old controller is realigned to it. `--lead old` does the reverse.
 - **Does an empty call count as spacing?** It doesn't here. A rule counts released bodies, so a gap on the line never excuses two sunroofs in a row.
 - **What if a hold is never cleared?** "A held body never leaves" wins over "each body is released". That body and those behind it stay, and are reported.
+- **How much does each concern weigh?** The spec gives no weights. Those in README.md were only tried on made-up shifts, and need a plant's real ones.
 
 ## Rules that must always hold
 1. Only the front body of a lane leaves.
@@ -13,3 +14,13 @@
 5. Every breach is recorded, and nothing else is recorded as one.
 6. Assembly never goes without a body while one could leave.
 7. Both controllers make each choice from the same state, and every choice that differs is scored.
+
+## Other rules
+- Time is counted in calls, from 1, and an empty call counts. Lateness totals cover only released bodies.
+- A breach belongs to the body with the option that overfills a window. A body that breaks two rules makes two breaches.
+- A body that's missing several parts is held until the last one comes. It may be held while it waits for a lane, and still enters one.
+- Waiting bodies enter in the order of painting, as soon as there's room.
+- A hold on a body that has already left is reported as too late. It isn't an error, since a recorded shift had another order of release.
+- A shift is refused, at its first bad line and with no report, for an option that no rule names, a repeated body, rule or hold, a hold on an unpainted body, a supply with no hold, or a control character in a word.
+- A shift's numbers go up to 4294967295. A capacity is at least 1, and a rule's limit is at least 1 and less than its window.
+- A fault of the old controller stops the run, with no report.
