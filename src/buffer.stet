@@ -1,5 +1,8 @@
 // The lanes between the paint shop and assembly. Only this module can move a body, so the rules of
 // release hold whichever controller proposes the move.
+//
+// The claims are worded in spec functions that call none of the code, so that a slip in the code
+// can't change what it's judged by.
 import ./spacing { Body, Rule, broken_rules, ends_in_breach }
 
 pub type Capacity = u32 where it >= 1
@@ -48,11 +51,26 @@ pub fn Buffer.paint(edit self, take body: Body) {
 // The bodies that are painted but have no lane yet, with the next to enter first.
 pub fn Buffer.waiting(self) -> [Body] { @painted[@entered..] }
 
+pub spec fn Buffer.free_places(self, lane: Int) -> Int {
+  if 0 <= lane < @lanes.size { @lanes[lane].capacity - @lanes[lane].bodies.size } else { 0 }
+}
+
+// No body waits while a lane has a place for it.
+pub spec fn Buffer.is_filled(self) -> Bool {
+  @entered == @painted.size or every lane in 0..@lanes.size { @free_places(lane) == 0 }
+}
+
 pub fn Buffer.has_room(self, lane: Size) -> Bool {
+  claim result == (@free_places(lane) > 0)
+
   lane < @lanes.size and @lanes[lane].bodies.size < @lanes[lane].capacity
 }
 
-pub fn Buffer.is_full(self) -> Bool { @lanes.all(lane => lane.bodies.size == lane.capacity) }
+pub fn Buffer.is_full(self) -> Bool {
+  claim result == every lane in 0..@lanes.size { @free_places(lane) == 0 }
+
+  @lanes.all(lane => lane.bodies.size == lane.capacity)
+}
 
 pub fn Buffer.is_in_lane(self, number: Size) -> Bool {
   @lanes.any(lane => lane.bodies.any(body => body.number == number))
@@ -62,7 +80,7 @@ pub fn Buffer.has_left(self, number: Size) -> Bool { number < @entered and not @
 
 // Moves the next waiting body to the back of a lane.
 pub fn Buffer.enter(edit self, lane: Size) {
-  proved require @entered < @painted.size and @has_room(lane)
+  proved require @entered < @painted.size and @free_places(lane) > 0
   claim @lanes[lane].bodies == old (@lanes[lane].bodies + [@painted[@entered]])
   claim @only_lane_changed(old self, lane)
   claim identical(self, Buffer { ..old self, lanes: @lanes, entered: old @entered + 1 })
@@ -78,6 +96,10 @@ spec fn Buffer.only_lane_changed(self, before: Buffer, changed: Size) -> Bool {
 
 pub spec fn Buffer.lacks(self, number: Size, part: Str) -> Bool {
   @missing.get(number) is some(parts) and parts.has(part)
+}
+
+pub spec fn Buffer.has_all_parts(self, number: Size) -> Bool {
+  every part: Text { not @lacks(number, part) }
 }
 
 pub fn Buffer.hold(edit self, number: Size, part: Str) {
@@ -108,8 +130,20 @@ pub fn Buffer.missing_parts(self, number: Size) -> List<Text> {
   if @missing.get(number) is some(parts) { parts.keys().sorted() } else { [] }
 }
 
-// Whether this lane has a front body that isn't held.
+// Whether this lane has a front body, and that body lacks no part.
+pub spec fn Buffer.can_leave(self, lane: Int) -> Bool {
+  0 <= lane < @lanes.size
+    and @lanes[lane].bodies.size > 0
+    and @has_all_parts(@lanes[lane].bodies[0].number)
+}
+
+pub spec fn Buffer.none_can_leave(self) -> Bool {
+  every lane in 0..@lanes.size { not @can_leave(lane) }
+}
+
 pub fn Buffer.is_available(self, lane: Size) -> Bool {
+  claim result == @can_leave(lane)
+
   lane < @lanes.size and @lanes[lane].bodies.first() is some(front) and not @is_held(front.number)
 }
 
@@ -126,9 +160,9 @@ pub spec fn Buffer.would_break(self, lane: Size) -> Bool {
 
 // The spec's conditions on a release.
 pub spec fn Buffer.may_release(self, lane: Size) -> Bool {
-  @is_available(lane)
+  @can_leave(lane)
     and (not @would_break(lane) or every other in 0..@lanes.size {
-      if @is_available(other) { @would_break(other) }
+      if @can_leave(other) { @would_break(other) }
     })
 }
 
@@ -136,7 +170,7 @@ pub spec fn Buffer.may_release(self, lane: Size) -> Bool {
 // the available ones if none does.
 pub fn Buffer.candidates(self) -> List<Size> {
   claim every lane: Size { result.has(lane) == @may_release(lane) }
-  claim result.is_empty() == every lane in 0..@lanes.size { not @is_available(lane) }
+  claim result.is_empty() == @none_can_leave()
 
   available = List.filled_by(@lanes.size, lane => Size(lane)).filter(lane => @is_available(lane))
   clean = available.filter(lane => @breaches(lane).is_empty())
@@ -144,16 +178,13 @@ pub fn Buffer.candidates(self) -> List<Size> {
 }
 
 // No body can leave and none can enter.
-pub spec fn Buffer.is_at_rest(self) -> Bool {
-  (@entered == @painted.size or @is_full())
-    and every lane in 0..@lanes.size { not @is_available(lane) }
-}
+pub spec fn Buffer.is_at_rest(self) -> Bool { @is_filled() and @none_can_leave() }
 
 // Only a hold can keep a body in a buffer that has come to rest.
 pub proof fn all_leave_unless_held(buffer: Buffer) {
   require buffer.lanes.size > 0 and buffer.is_at_rest()
   require every lane in buffer.lanes {
-    every body in lane.bodies { not buffer.is_held(body.number) }
+    every body in lane.bodies { buffer.has_all_parts(body.number) }
   }
 
   claim every body in buffer.painted { copies(buffer.released, body.number) == 1 }

@@ -63,7 +63,7 @@ pub fn score(buffer: Buffer, lane: Size, call: Size) -> Score {
 // The allowed lane with the best score. In a tie, the body that was painted first goes.
 pub fn choose(buffer: Buffer, call: Size) -> Size? {
   claim if result is some(lane) { buffer.may_release(lane) }
-  claim (result is none) == every lane in 0..buffer.lanes.size { not buffer.is_available(lane) }
+  claim (result is none) == buffer.none_can_leave()
 
   buffer.candidates().min_by(lane => {
     (-score(buffer, lane, call).total(), buffer.lanes[lane].bodies[0].number)

@@ -48,7 +48,7 @@ pub fn run(shift: Shift, lead: Lead) -> Outcome {
 }
 
 fn Outcome.play(edit self, edit controller: Controller, shift: Shift, lead: Lead) {
-  proved require is_filled(@buffer)
+  proved require @buffer.is_filled()
   claim if succeeds { @buffer.is_at_rest() }
 
   for event in shift.events {
@@ -76,13 +76,9 @@ fn Outcome.play(edit self, edit controller: Controller, shift: Shift, lead: Lead
   check_aligned(@buffer, controller)
 }
 
-spec fn is_filled(buffer: Buffer) -> Bool {
-  buffer.entered == buffer.painted.size or buffer.is_full()
-}
-
 // Has the old controller assign lanes to the waiting bodies, while there's room.
 fn fill_lanes(edit buffer: Buffer, edit controller: Controller) {
-  claim if succeeds { is_filled(buffer) }
+  claim if succeeds { buffer.is_filled() }
 
   while buffer.entered < buffer.painted.size and not buffer.is_full() {
     body = buffer.painted[buffer.entered]
@@ -106,14 +102,12 @@ fn share_hold(buffer: Buffer, edit controller: Controller, number: Size) {
 }
 
 fn Outcome.answer_call(edit self, edit controller: Controller, lead: Lead) {
-  proved require is_filled(@buffer)
-  claim if succeeds { is_filled(@buffer) }
+  proved require @buffer.is_filled()
+  claim if succeeds { @buffer.is_filled() }
 
   // A call goes empty only if no body can leave, and otherwise it releases just one.
   claim if succeeds {
-    @buffer.released.size
-      == old @buffer.released.size
-        + Int(old (any lane in 0..@buffer.lanes.size { @buffer.is_available(lane) }))
+    @buffer.released.size == old @buffer.released.size + Int(not old @buffer.none_can_leave())
   }
 
   check_aligned(@buffer, controller)
