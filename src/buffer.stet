@@ -24,6 +24,17 @@ pub type Buffer {
   claim every number, body in @painted { body.number == number }
   claim every lane in @lanes { lane.bodies.size <= lane.capacity }
 
+  // The plant stays as it was given.
+  claim every method {
+    @capacities() == (old self).capacities() and @rules == old @rules
+  }
+
+  // A body keeps the name, due call and options that it was painted with.
+  claim every lane in @lanes {
+    every body in lane.bodies { is_one_of(@painted, body) }
+  }
+  claim every body in @released { is_one_of(@painted, body) }
+
   // A body that has entered is in exactly one place: in one lane, or released once.
   claim every number: Int {
     @lanes.sum(lane => copies(lane.bodies, number)) + copies(@released, number)
@@ -34,9 +45,16 @@ pub spec fn copies(bodies: [Body], number: Int) -> Int {
   bodies.count(body => body.number == number)
 }
 
+pub spec fn is_one_of(painted: [Body], body: Body) -> Bool {
+  body.number < painted.size and painted[body.number] == body
+}
+
+pub spec fn Buffer.capacities(self) -> [Capacity] { @lanes.map(lane => lane.capacity) }
+
 pub fn Buffer.new(capacities: [Capacity], rules: [Rule]) -> Buffer {
-  claim result.rules == rules and result.lanes.map(lane => lane.capacity) == capacities
+  claim result.rules == rules and result.capacities() == capacities
   claim result.painted.is_empty() and result.released.is_empty()
+  claim every number: Size { result.has_all_parts(number) }
 
   Buffer { rules: copy rules, lanes: capacities.map(capacity => Lane { capacity, bodies: [] }) }
 }
@@ -107,6 +125,8 @@ pub fn Buffer.hold(edit self, number: Size, part: Str) {
     @lacks(body, other) == ((old self).lacks(body, other) or (body == number and other == part))
   }
 
+  claim identical(self, Buffer { ..old self, missing: @missing })
+
   @missing.get_or_insert(number, Set()).add(part)
 }
 
@@ -115,6 +135,8 @@ pub fn Buffer.supply(edit self, number: Size, part: Str) {
     @lacks(body, other)
       == ((old self).lacks(body, other) and not (body == number and other == part))
   }
+
+  claim identical(self, Buffer { ..old self, missing: @missing })
 
   edit parts = @missing.get(number) else return
   parts.swap_remove(part)
