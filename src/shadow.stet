@@ -4,7 +4,7 @@ import ./buffer { Buffer, Release }
 import ./controller { Controller, Ratio, Slot, State }
 import ./policy { Score }
 import ./shift { Hold, Shift }
-import ./spacing { Body }
+import ./spacing { Body, ends_in_breach }
 
 // Whose choice is released. The other controller is realigned to it.
 pub type Lead = new | old
@@ -21,7 +21,28 @@ pub type Step =
   | empty_call(Size)
   | late_hold(Hold)  // The body had already left.
 
-pub data Outcome { buffer: Buffer, steps: List<Step> = [], calls: Size = 0 }
+// The report is printed from the steps, so they have to tell what the buffer did.
+pub type Outcome {
+  pub readonly buffer: Buffer,
+  pub readonly steps: List<Step> = [],
+  pub readonly calls: Size = 0,
+}
+  // There's one delivery for each body that left, in order.
+  claim deliveries_in(@steps).map(delivery => delivery.release.body) == @buffer.released
+
+  // Each names exactly the rules that its body broke, given those that left before it.
+  claim every at, delivery in deliveries_in(@steps) {
+    at < @buffer.released.size
+      and delivery.release.breaches
+        == @buffer.rules.filter(rule => ends_in_breach(@buffer.released[..at + 1], rule))
+  }
+
+  // What has been recorded is never changed.
+  claim every method { (old @steps).is_prefix_of(@steps) }
+
+pub spec fn deliveries_in(steps: [Step]) -> [Delivery] {
+  steps.filter_map(step => if step is :delivery(delivery) { some(delivery) } else { none })
+}
 
 pub table Fault   | message: LogLine {
   bad_entry       | "didn't assign a lane that has room"
@@ -79,6 +100,7 @@ fn Outcome.play(edit self, edit controller: Controller, shift: Shift, lead: Lead
 // Has the old controller assign lanes to the waiting bodies, while there's room.
 fn fill_lanes(edit buffer: Buffer, edit controller: Controller) {
   claim if succeeds { buffer.is_filled() }
+  claim buffer.released == old buffer.released and buffer.rules == old buffer.rules
 
   while buffer.entered < buffer.painted.size and not buffer.is_full() {
     body = buffer.painted[buffer.entered]
