@@ -1,7 +1,7 @@
 // Runs a shift through both controllers. Nothing is proved about the old one, so each of its
 // answers is checked before the buffer acts on it.
 import ./buffer { Buffer, Release }
-import ./controller { Controller, Ratio, Slot, State }
+import ./controller { Controller, Controllers, Ratio, Slot, State }
 import ./policy { Score }
 import ./shift { Hold, Shift }
 import ./spacing { Body, ends_in_breach }
@@ -57,6 +57,9 @@ pub data ControllerFault { calls: Size, fault: Fault }
 
 pub fn run(shift: Shift, lead: Lead) -> Outcome {
   claim if succeeds { result.buffer.is_at_rest() }
+
+  // No choice is made, and no body leaves, but where it's compared and recorded.
+  claim never uses Controllers.release except [Outcome.answer_call]
 
   ratios = shift.rules.map(rule => Ratio { limit: rule.limit, window: rule.window })
   var controller = Controller.open(shift.capacities.map(capacity => u32(capacity)), ratios)
@@ -132,6 +135,28 @@ fn Outcome.answer_call(edit self, edit controller: Controller, lead: Lead) {
     @buffer.released.size == old @buffer.released.size + Int(not old @buffer.none_can_leave())
   }
 
+  // The old controller chooses once, just after it has shown the same state as the buffer's.
+  claim before Controllers.release(_) {
+    Controllers.release never called
+      and Controllers.enter never called
+      and Controllers.set_held never called
+      and Controllers.overrule never called
+      and last Controllers.state(_) returned state
+      and is_same_state(state, old @buffer)
+  }
+
+  // The call adds one step, which is true to what both controllers chose from that state.
+  claim if succeeds {
+    @calls == old @calls + 1 and @steps.size == old @steps.size + 1
+  }
+
+  claim if succeeds {
+    if policy.choose(old @buffer, @calls) returns new_answer {
+      last Controllers.release(_) returned old_answer
+        and records_call(@steps[@steps.size - 1], old @buffer, @calls, lead, new_answer, old_answer)
+    }
+  }
+
   check_aligned(@buffer, controller)
   @calls += 1
 
@@ -158,7 +183,61 @@ fn Outcome.answer_call(edit self, edit controller: Controller, lead: Lead) {
   fill_lanes(edit @buffer, edit controller)
 }
 
+// Whether `step` is the right record of a call at which the two controllers gave these answers.
+spec fn records_call(
+  step: Step,
+  buffer: Buffer,
+  call: Size,
+  lead: Lead,
+  new_answer: Size?,
+  old_answer: Size?,
+) -> Bool {
+  match step {
+    :delivery(delivery) => new_answer is some(new_lane)
+      and old_answer is some(old_lane)
+      and delivery.call == call
+      and delivery.release.lane == (if lead == :new { new_lane } else { old_lane })
+      and buffer.may_release(delivery.release.lane)
+      and delivery.release.body == buffer.lanes[delivery.release.lane].bodies[0]
+      and is_scored(delivery.difference, buffer, call, new_lane, old_lane)
+    :empty_call(number) => number == call and new_answer is none and old_answer is none
+    :late_hold(_) => false
+  }
+}
+
+// A difference is recorded just when the lanes differ. It has both choices, and each part of the
+// new one's score less the old one's.
+spec fn is_scored(
+  difference: Difference?,
+  buffer: Buffer,
+  call: Size,
+  new_lane: Size,
+  old_lane: Size,
+) -> Bool {
+  found = difference else return new_lane == old_lane
+  new_lane != old_lane
+    and is_front(found.new_choice, buffer, new_lane)
+    and is_front(found.old_choice, buffer, old_lane)
+    and is_gain(
+      found.gain,
+      policy.score(buffer, new_lane, call),
+      policy.score(buffer, old_lane, call),
+    )
+}
+
+spec fn is_gain(gain: Score, new_score: Score, old_score: Score) -> Bool {
+  gain.spacing == new_score.spacing - old_score.spacing
+    and gain.lateness == new_score.lateness - old_score.lateness
+    and gain.holds == new_score.holds - old_score.holds
+}
+
+spec fn is_front(choice: Choice, buffer: Buffer, lane: Size) -> Bool {
+  choice.lane == lane and buffer.can_leave(lane) and choice.body == buffer.lanes[lane].bodies[0]
+}
+
 fn compare(buffer: Buffer, call: Size, new_lane: Size, old_lane: Size) -> Difference? {
+  claim is_scored(result, buffer, call, new_lane, old_lane)
+
   if new_lane == old_lane { return none }
 
   Difference {
@@ -168,8 +247,29 @@ fn compare(buffer: Buffer, call: Size, new_lane: Size, old_lane: Size) -> Differ
   }
 }
 
+// The same bodies in the same places with the same holds, and the same latest releases, as far back
+// as any rule looks.
+spec fn is_same_state(state: State, buffer: Buffer) -> Bool {
+  forgotten = buffer.released.size - state.recent.size
+  state.lanes.size == buffer.lanes.size
+    and (every at, slots in state.lanes { is_same_lane(slots, buffer.lanes[at].bodies, buffer) })
+    and forgotten >= 0
+    and (every at, number in state.recent { number == buffer.released[forgotten + at].number })
+    and (forgotten == 0 or every rule in buffer.rules { rule.window <= state.recent.size })
+}
+
+spec fn is_same_lane(slots: [Slot], bodies: [Body], buffer: Buffer) -> Bool {
+  slots.size == bodies.size and every depth, slot in slots {
+    slot.body == bodies[depth].number and slot.is_held == not buffer.has_all_parts(slot.body)
+  }
+}
+
 // A comparison only means something if both controllers start from the same state.
 fn check_aligned(buffer: Buffer, controller: Controller) {
+  claim if succeeds {
+    last Controllers.state(_) returned state and is_same_state(state, buffer)
+  }
+
   remembered = buffer.rules.map(rule => rule.window).max() else 1
   expected = State {
     lanes: buffer.lanes.map(lane => {
