@@ -51,6 +51,14 @@ pub spec fn is_one_of(painted: [Body], body: Body) -> Bool {
 
 pub spec fn Buffer.capacities(self) -> [Capacity] { @lanes.map(lane => lane.capacity) }
 
+// Bodies may have moved, but nothing else has changed.
+pub spec fn Buffer.only_moved_from(self, before: Buffer) -> Bool {
+  @capacities() == before.capacities()
+    and @rules == before.rules
+    and @painted == before.painted
+    and identical(@missing, before.missing)
+}
+
 pub fn Buffer.new(capacities: [Capacity], rules: [Rule]) -> Buffer {
   claim result.rules == rules and result.capacities() == capacities
   claim result.painted.is_empty() and result.released.is_empty()

@@ -3,7 +3,9 @@
 import ./buffer { Buffer, Release }
 import ./controller { Controller, Controllers, Ratio, Slot, State }
 import ./policy { Score }
-import ./shift { Hold, Shift }
+import ./shift {
+  Event, Hold, Shift, before_call, bodies_in, call_follows_its_past, calls_in, is_missing,
+}
 import ./spacing { Body, ends_in_breach }
 
 // Whose choice is released. The other controller is realigned to it.
@@ -55,11 +57,26 @@ pub table Fault   | message: LogLine {
 
 pub data ControllerFault { calls: Size, fault: Fault }
 
+// Whether the buffer has the shift's lanes and rules, and the bodies and holds of these events.
+pub spec fn follows(buffer: Buffer, shift: Shift, events: [Event]) -> Bool {
+  buffer.capacities() == shift.capacities
+    and buffer.rules == shift.rules
+    and buffer.painted == bodies_in(events)
+    and every number: Size, part: Text {
+      buffer.lacks(number, part) == is_missing(events, number, part)
+    }
+}
+
 pub fn run(shift: Shift, lead: Lead) -> Outcome {
-  claim if succeeds { result.buffer.is_at_rest() }
+  claim if succeeds {
+    result.buffer.is_at_rest() and follows(result.buffer, shift, shift.events)
+  }
+
+  claim if succeeds { result.calls >= calls_in(shift.events) }
 
   // No choice is made, and no body leaves, but where it's compared and recorded.
   claim never uses Controllers.release except [Outcome.answer_call]
+  claim never uses Buffer.release except [Outcome.answer_call]
 
   ratios = shift.rules.map(rule => Ratio { limit: rule.limit, window: rule.window })
   var controller = Controller.open(shift.capacities.map(capacity => u32(capacity)), ratios)
@@ -72,10 +89,23 @@ pub fn run(shift: Shift, lead: Lead) -> Outcome {
 }
 
 fn Outcome.play(edit self, edit controller: Controller, shift: Shift, lead: Lead) {
-  proved require @buffer.is_filled()
-  claim if succeeds { @buffer.is_at_rest() }
+  proved require follows(@buffer, shift, []) and @steps.is_empty() and @calls == 0
+  claim if succeeds {
+    @buffer.is_at_rest() and follows(@buffer, shift, shift.events)
+  }
 
-  for event in shift.events {
+  claim if succeeds { @calls >= calls_in(shift.events) }
+
+  // Each call is answered from just what the shift has said by then, with no body kept waiting for
+  // a lane that has room.
+  claim before Outcome.answer_call(now, _, leader) {
+    follows(now.buffer, shift, before_call(shift.events, now.calls + 1)) and leader == lead
+  }
+
+  for at, event in shift.events {
+    invariant follows(@buffer, shift, shift.events[..at]) and @buffer.is_filled()
+    invariant @calls == calls_in(shift.events[..at])
+
     match event {
       :paint(body) => {
         @buffer.paint(body)
@@ -90,12 +120,20 @@ fn Outcome.play(edit self, edit controller: Controller, shift: Shift, lead: Lead
         @buffer.supply(hold.body, hold.part)
         share_hold(@buffer, edit controller, hold.body)
       }
-      :call => @answer_call(edit controller, lead)
+      :call => {
+        proof call_follows_its_past(shift.events, at)
+        @answer_call(edit controller, lead)
+      }
     }
   }
 
   // After the last event, assembly goes on calling for as long as a body can leave.
-  while not @buffer.candidates().is_empty() { @answer_call(edit controller, lead) }
+  while not @buffer.candidates().is_empty() {
+    invariant follows(@buffer, shift, shift.events) and @buffer.is_filled()
+    invariant @calls >= calls_in(shift.events)
+
+    @answer_call(edit controller, lead)
+  }
 
   check_aligned(@buffer, controller)
 }
@@ -103,7 +141,7 @@ fn Outcome.play(edit self, edit controller: Controller, shift: Shift, lead: Lead
 // Has the old controller assign lanes to the waiting bodies, while there's room.
 fn fill_lanes(edit buffer: Buffer, edit controller: Controller) {
   claim if succeeds { buffer.is_filled() }
-  claim buffer.released == old buffer.released and buffer.rules == old buffer.rules
+  claim buffer.released == old buffer.released and buffer.only_moved_from(old buffer)
 
   while buffer.entered < buffer.painted.size and not buffer.is_full() {
     body = buffer.painted[buffer.entered]
@@ -129,6 +167,7 @@ fn share_hold(buffer: Buffer, edit controller: Controller, number: Size) {
 fn Outcome.answer_call(edit self, edit controller: Controller, lead: Lead) {
   proved require @buffer.is_filled()
   claim if succeeds { @buffer.is_filled() }
+  claim @buffer.only_moved_from(old @buffer)
 
   // A call goes empty only if no body can leave, and otherwise it releases just one.
   claim if succeeds {

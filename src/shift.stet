@@ -14,6 +14,31 @@ pub type Shift {
   pub readonly events: List<Event> = [],
 }
 
+pub spec fn bodies_in(events: [Event]) -> [Body] {
+  events.filter_map(event => if event is :paint(body) { some(body) } else { none })
+}
+
+pub spec fn calls_in(events: [Event]) -> Int { events.count(event => event is :call) }
+
+// Whether these events leave the body without the part: the last word on it was a hold.
+pub spec fn is_missing(events: [Event], number: Size, part: Str) -> Bool {
+  last = events.last() else return false
+  if last is :hold(hold) and hold.body == number and hold.part == part { return true }
+  if last is :supply(hold) and hold.body == number and hold.part == part { return false }
+  is_missing(events[..events.size - 1], number, part)
+}
+
+// What has happened by the time of this call. For a call past the shift's end, that's everything.
+pub spec fn before_call(events: [Event], call: Int) -> [Event] {
+  if events.is_empty() or calls_in(events) < call { return events }
+  before_call(events[..events.size - 1], call)
+}
+
+pub proof fn call_follows_its_past(events: [Event], at: Int) {
+  require 0 <= at < events.size and events[at] is :call
+  claim before_call(events, calls_in(events[..at]) + 1) == events[..at]
+}
+
 pub table Problem | message: LogLine {
   not_text        | "the line isn't printable UTF-8"
   unknown_line    | "expected lanes, space, paint, hold, supply or call"
