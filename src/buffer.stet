@@ -218,6 +218,7 @@ pub proof fn all_leave_unless_held(buffer: Buffer) {
   }
 
   claim every body in buffer.painted { copies(buffer.released, body.number) == 1 }
+  claim every body in buffer.painted { buffer.released.count_of(body) == 1 }
 }
 
 pub fn Buffer.release(edit self, lane: Size) -> Release {

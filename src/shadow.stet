@@ -1,6 +1,6 @@
 // Runs a shift through both controllers. Nothing is proved about the old one, so each of its
 // answers is checked before the buffer acts on it.
-import ./buffer { Buffer, Release }
+import ./buffer { Buffer, Release, all_leave_unless_held }
 import ./controller { Controller, Controllers, Ratio, Slot, State }
 import ./policy { Score }
 import ./shift {
@@ -67,12 +67,46 @@ pub spec fn follows(buffer: Buffer, shift: Shift, events: [Event]) -> Bool {
     }
 }
 
+// One step answers each call, in order.
+pub spec fn answers_each_call(steps: [Step], calls: Int) -> Bool {
+  last = steps.last() else return calls == 0
+  earlier = steps[..steps.size - 1]
+  match last {
+    :delivery(delivery) => delivery.call == calls and answers_each_call(earlier, calls - 1)
+    :empty_call(call) => call == calls and answers_each_call(earlier, calls - 1)
+    :late_hold(_) => answers_each_call(earlier, calls)
+  }
+}
+
+// Assembly never gets a body that the shift says is missing a part at that call.
+pub spec fn delivers_only_whole_bodies(steps: [Step], shift: Shift) -> Bool {
+  every step in steps {
+    if step is :delivery(delivery) { is_whole(delivery, shift) }
+  }
+}
+
+pub spec fn is_whole(delivery: Delivery, shift: Shift) -> Bool {
+  past = before_call(shift.events, delivery.call)
+  every part: Text { not is_missing(past, delivery.release.body.number, part) }
+}
+
+pub spec fn leaves_no_hold(shift: Shift) -> Bool {
+  every number: Size, part: Text { not is_missing(shift.events, number, part) }
+}
+
 pub fn run(shift: Shift, lead: Lead) -> Outcome {
   claim if succeeds {
     result.buffer.is_at_rest() and follows(result.buffer, shift, shift.events)
   }
 
   claim if succeeds { result.calls >= calls_in(shift.events) }
+  claim if succeeds { answers_each_call(result.steps, result.calls) }
+  claim if succeeds { delivers_only_whole_bodies(result.steps, shift) }
+
+  // If every missing part has come by the end, assembly has had each of the shift's bodies once.
+  claim if succeeds and shift.capacities.size > 0 and leaves_no_hold(shift) {
+    every body in bodies_in(shift.events) { result.buffer.released.count_of(body) == 1 }
+  }
 
   // No choice is made, and no body leaves, but where it's compared and recorded.
   claim never uses Controllers.release except [Outcome.answer_call]
@@ -85,6 +119,12 @@ pub fn run(shift: Shift, lead: Lead) -> Outcome {
     fail ControllerFault { calls: outcome.calls, fault }
   }
 
+  prove if shift.capacities.size > 0 and leaves_no_hold(shift) {
+    every body in outcome.buffer.painted { outcome.buffer.released.count_of(body) == 1 }
+  } by {
+    all_leave_unless_held(outcome.buffer)
+  }
+
   outcome
 }
 
@@ -94,17 +134,21 @@ fn Outcome.play(edit self, edit controller: Controller, shift: Shift, lead: Lead
     @buffer.is_at_rest() and follows(@buffer, shift, shift.events)
   }
 
-  claim if succeeds { @calls >= calls_in(shift.events) }
+  claim if succeeds {
+    @calls >= calls_in(shift.events) and answers_each_call(@steps, @calls)
+  }
 
-  // Each call is answered from just what the shift has said by then, with no body kept waiting for
-  // a lane that has room.
+  claim if succeeds { delivers_only_whole_bodies(@steps, shift) }
+
+  // Each call is answered from just what the shift has said by then.
   claim before Outcome.answer_call(now, _, leader) {
     follows(now.buffer, shift, before_call(shift.events, now.calls + 1)) and leader == lead
   }
 
   for at, event in shift.events {
     invariant follows(@buffer, shift, shift.events[..at]) and @buffer.is_filled()
-    invariant @calls == calls_in(shift.events[..at])
+    invariant @calls == calls_in(shift.events[..at]) and answers_each_call(@steps, @calls)
+    invariant delivers_only_whole_bodies(@steps, shift)
 
     match event {
       :paint(body) => {
@@ -130,7 +174,8 @@ fn Outcome.play(edit self, edit controller: Controller, shift: Shift, lead: Lead
   // After the last event, assembly goes on calling for as long as a body can leave.
   while not @buffer.candidates().is_empty() {
     invariant follows(@buffer, shift, shift.events) and @buffer.is_filled()
-    invariant @calls >= calls_in(shift.events)
+    invariant @calls >= calls_in(shift.events) and answers_each_call(@steps, @calls)
+    invariant delivers_only_whole_bodies(@steps, shift)
 
     @answer_call(edit controller, lead)
   }
@@ -187,6 +232,15 @@ fn Outcome.answer_call(edit self, edit controller: Controller, lead: Lead) {
   // The call adds one step, which is true to what both controllers chose from that state.
   claim if succeeds {
     @calls == old @calls + 1 and @steps.size == old @steps.size + 1
+  }
+
+  claim if succeeds and answers_each_call(old @steps, old @calls) {
+    answers_each_call(@steps, @calls)
+  }
+
+  claim if succeeds { @steps == old @steps + [@steps[@steps.size - 1]] }
+  claim if succeeds and @steps[@steps.size - 1] is :delivery(delivery) {
+    delivery.call == @calls and (old @buffer).has_all_parts(delivery.release.body.number)
   }
 
   claim if succeeds {
