@@ -1,12 +1,49 @@
 // Words a shift's outcome: a line for each thing that happened, and then the totals. People count
 // lanes from 1.
 import ./buffer { Buffer }
-import ./shadow { Delivery, Difference, Outcome }
-import ./spacing { Body }
+import ./shadow { Delivery, Difference, Outcome, deliveries_in }
+import ./spacing { Body, Rule }
 
-pub fn render(outcome: Outcome) -> Text {
+pub fn render(outcome: Outcome) -> Text { report_lines(outcome).join("\n") }
+
+spec fn is_breach_line(line: Str) -> Bool { line.starts_with("  breach: ") }
+spec fn is_difference_line(line: Str) -> Bool { line.starts_with("  differs: ") }
+
+spec fn is_plain_line(line: Str) -> Bool {
+  not is_breach_line(line) and not is_difference_line(line)
+}
+
+// Whether just as many lines tell of a breach or a differing choice as these deliveries have.
+spec fn adds_nothing(lines: [Text], deliveries: [Delivery]) -> Bool {
+  lines.count(line => is_breach_line(line))
+      == deliveries.sum(delivery => delivery.release.breaches.size)
+    and lines.count(line => is_difference_line(line))
+      == deliveries.count(delivery => delivery.difference is not none)
+}
+
+// Whether the report has a line for this release, for its differing choice and for each breach.
+spec fn shows(lines: [Text], delivery: Delivery) -> Bool {
+  lines.has(release_line(delivery))
+    and (if delivery.difference is some(difference) { lines.has(difference_line(difference)) })
+    and every rule in delivery.release.breaches {
+      lines.has(breach_line(delivery.release.body, rule))
+    }
+}
+
+pub fn report_lines(outcome: Outcome) -> List<Text> {
+  claim adds_nothing(result, deliveries_in(outcome.steps))
+  claim every step in outcome.steps {
+    if step is :delivery(delivery) { shows(result, delivery) }
+  }
+
   var lines = List<Text>(), deliveries = List<Delivery>()
-  for step in outcome.steps {
+  for at, step in outcome.steps {
+    invariant every done in outcome.steps[..at] {
+      if done is :delivery(delivery) { shows(lines, delivery) }
+    }
+
+    invariant deliveries == deliveries_in(outcome.steps[..at]) and adds_nothing(lines, deliveries)
+
     match step {
       :delivery(delivery) => {
         lines.append(delivery_lines(delivery))
@@ -23,7 +60,7 @@ pub fn render(outcome: Outcome) -> Text {
   lines.append(stranded_lines(outcome.buffer))
   if not lines.is_empty() { lines.push("") }
   lines.append(total_lines(outcome, deliveries))
-  lines.join("\n")
+  lines
 }
 
 fn calls_late(delivery: Delivery) -> Int { max(delivery.call - Int(delivery.release.body.due), 0) }
@@ -39,22 +76,39 @@ fn signed(points: Int) -> Text {
 }
 
 fn delivery_lines(delivery: Delivery) -> List<Text> {
-  release = delivery.release
-  late = calls_late(delivery)
-  remark = if late > 0 { ", {count_of_calls(late)} late" } else { "" }
-  var lines: List<Text> = [
-    "call {delivery.call}: {release.body.name} from lane {release.lane + 1}{remark}",
-  ]
+  claim shows(result, delivery) and adds_nothing(result, [delivery])
 
+  release = delivery.release
+  var lines: List<Text> = [release_line(delivery)]
   if delivery.difference is some(difference) { lines.push(difference_line(difference)) }
-  for rule in release.breaches {
-    lines.push("  breach: {release.body.name} breaks {rule.option} {rule.limit} in {rule.window}")
+  for at, rule in release.breaches {
+    invariant lines.count(line => is_breach_line(line)) == at
+    invariant lines.count(line => is_difference_line(line)) == Int(delivery.difference is not none)
+
+    lines.push(breach_line(release.body, rule))
   }
 
   lines
 }
 
+fn release_line(delivery: Delivery) -> Text {
+  claim is_plain_line(result)
+
+  release = delivery.release
+  late = calls_late(delivery)
+  remark = if late > 0 { ", {count_of_calls(late)} late" } else { "" }
+  "call {delivery.call}: {release.body.name} from lane {release.lane + 1}{remark}"
+}
+
+fn breach_line(body: Body, rule: Rule) -> Text {
+  claim is_breach_line(result) and not is_difference_line(result)
+
+  "  breach: {body.name} breaks {rule.option} {rule.limit} in {rule.window}"
+}
+
 fn difference_line(difference: Difference) -> Text {
+  claim is_difference_line(result) and not is_breach_line(result)
+
   gain = difference.gain
   old_choice = difference.old_choice
   "  differs: new {difference.new_choice.body.name}, old {old_choice.body.name}, "
@@ -63,6 +117,8 @@ fn difference_line(difference: Difference) -> Text {
 }
 
 fn stranded_lines(buffer: Buffer) -> List<Text> {
+  claim every line in result { is_plain_line(line) }
+
   var lines = List<Text>()
   for at, lane in buffer.lanes {
     for body in lane.bodies { lines.push(stranded_line(buffer, body, "in lane {at + 1}")) }
@@ -76,12 +132,16 @@ fn stranded_lines(buffer: Buffer) -> List<Text> {
 }
 
 fn stranded_line(buffer: Buffer, body: Body, place: Str) -> Text {
+  claim is_plain_line(result)
+
   parts = buffer.missing_parts(body.number)
   reason = if parts.is_empty() { "behind a hold" } else { "held for {parts.join(" and ")}" }
   "stranded: {body.name} {place}, {reason}"
 }
 
 fn total_lines(outcome: Outcome, deliveries: [Delivery]) -> List<Text> {
+  claim every line in result { is_plain_line(line) }
+
   gains = deliveries.filter_map(delivery => delivery.difference?.gain)
   late_bodies = deliveries.count(delivery => calls_late(delivery) > 0)
   late_calls = deliveries.sum(delivery => calls_late(delivery))
