@@ -24,6 +24,8 @@ pub type Buffer {
   claim every number, body in @painted { body.number == number }
   claim every lane in @lanes { lane.bodies.size <= lane.capacity }
 
+  claim @lanes.sum(lane => lane.bodies.size) + @released.size == @entered
+
   // The plant stays as it was given.
   claim every method {
     @capacities() == (old self).capacities() and @rules == old @rules
@@ -210,6 +212,29 @@ pub fn Buffer.candidates(self) -> List<Size> {
 // No body can leave and none can enter.
 pub spec fn Buffer.is_at_rest(self) -> Bool { @is_filled() and @none_can_leave() }
 
+pub spec fn Buffer.has_released_all(self) -> Bool {
+  every body in @painted { @released.count_of(body) == 1 }
+}
+
+pub proof fn sizes_tell_if_all_left(buffer: Buffer) {
+  claim buffer.has_released_all() == (buffer.released.size == buffer.painted.size)
+
+  if buffer.has_released_all() {
+    prove every body in buffer.painted { copies(buffer.released, body.number) >= 1 }
+    prove buffer.entered == buffer.painted.size by {
+      if buffer.painted.last() is some(body) { prove copies(buffer.released, body.number) >= 1 }
+    }
+
+    prove every lane in buffer.lanes { lane.bodies.size == 0 } by {
+      if lane.bodies.first() is some(front) {
+        prove copies(lane.bodies, front.number) >= 1
+        prove buffer.lanes.sum(other => copies(other.bodies, front.number)) >= 1
+        prove copies(buffer.released, front.number) >= 1
+      }
+    }
+  }
+}
+
 // Only a hold can keep a body in a buffer that has come to rest.
 pub proof fn all_leave_unless_held(buffer: Buffer) {
   require buffer.lanes.size > 0 and buffer.is_at_rest()
@@ -218,7 +243,7 @@ pub proof fn all_leave_unless_held(buffer: Buffer) {
   }
 
   claim every body in buffer.painted { copies(buffer.released, body.number) == 1 }
-  claim every body in buffer.painted { buffer.released.count_of(body) == 1 }
+  claim buffer.has_released_all()
 }
 
 pub fn Buffer.release(edit self, lane: Size) -> Release {
@@ -236,6 +261,11 @@ pub fn Buffer.release(edit self, lane: Size) -> Release {
 
   // The record names exactly the rules that the sequence now breaks.
   claim result.breaches == @rules.filter(rule => ends_in_breach(@released, rule))
+
+  // The front body is counted in its lane, so it can't be among those released as well.
+  spec number = @lanes[lane].bodies[0].number
+  prove copies(@lanes[lane].bodies, number) >= 1
+  prove copies(@released, number) == 0
 
   breaches = @breaches(lane)
   body = @lanes[lane].bodies.remove(0)

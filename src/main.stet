@@ -2,6 +2,7 @@
 // the command line or the shift can't be used, and 3 if the old controller misbehaved.
 import cli
 import io
+import ./buffer { sizes_tell_if_all_left }
 import ./report
 import ./shadow
 import ./shift
@@ -15,6 +16,15 @@ data Options {
 Options is cli.Cli { file as "SHIFT", lead as "--lead" }
 
 fn main() -> u8 {
+  // The shift that was read is the one that's run.
+  claim before shadow.run(given, _) { last shift.parse(_) returned read and identical(given, read) }
+
+  // A run that finishes prints its whole report, and exits with 0 just if each body left once.
+  claim every shadow.run(_, _) returned finished {
+    io.printed() == report.report_lines(finished).join("\n") + "\n"
+      and result == if finished.buffer.has_released_all() { 0 } else { 1 }
+  }
+
   options = cli.read<Options>("lanes") catch e { return cli.report(e) }
   input = io.reader_or_stdin(options.file.path()).read_all() catch e {
     return io.report(2, "lanes: {e}")
@@ -28,6 +38,7 @@ fn main() -> u8 {
     return io.report(3, "lanes: at call {e.calls}, the old controller {e.fault.message}")
   }
 
+  proof sizes_tell_if_all_left(outcome.buffer)
   Console.print(report.render(outcome))
   if outcome.buffer.released.size == outcome.buffer.painted.size { 0 } else { 1 }
 }

@@ -120,7 +120,7 @@ pub fn run(shift: Shift, lead: Lead) -> Outcome {
   }
 
   prove if shift.capacities.size > 0 and leaves_no_hold(shift) {
-    every body in outcome.buffer.painted { outcome.buffer.released.count_of(body) == 1 }
+    outcome.buffer.has_released_all()
   } by {
     all_leave_unless_held(outcome.buffer)
   }

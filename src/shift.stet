@@ -63,6 +63,8 @@ pub data InvalidShift { line_number: Size, problem: Problem }
 type Parser { shift: Shift = Shift {}, numbers: Map<Text, Size> = Map(), holds: Set<Hold> = Set() }
 
 pub fn parse(input: [u8]) -> Shift {
+  claim if succeeds { result.capacities.size > 0 }
+
   var parser = Parser {}, line_number: Size = 0
   text = input.strip_prefix("\u{feff}") else input
   for line in text.split('\n') {
