@@ -64,6 +64,13 @@ pub fn score(buffer: Buffer, lane: Size, call: Size) -> Score {
 pub fn choose(buffer: Buffer, call: Size) -> Size? {
   claim if result is some(lane) { buffer.may_release(lane) }
   claim (result is none) == buffer.none_can_leave()
+  claim if result is some(chosen) {
+    every lane in 0..buffer.lanes.size {
+      if buffer.may_release(lane) {
+        score(buffer, lane, call).total() <= score(buffer, chosen, call).total()
+      }
+    }
+  }
 
   buffer.candidates().min_by(lane => {
     (-score(buffer, lane, call).total(), buffer.lanes[lane].bodies[0].number)
