@@ -132,16 +132,23 @@ fn Plant.finish(edit self, painted: Int) -> Text {
 
 const options: List<Text> = ["sunroof", "towbar", "hybrid"]
 
+// The most lanes and rules that a plant may have, and the longest gap that a rule may ask for.
+// `head_start` bodies are painted before anything else happens, so that the later lanes are used.
+data Scale { lanes: Int, rules: Int, gap: Int, head_start: Int }
+
+const small = Scale { lanes: 5, rules: 4, gap: 4, head_start: 0 }
+const large = Scale { lanes: 40, rules: 12, gap: 30, head_start: 90 }
+
 // Makes up a shift, and returns its text and the model's report of it.
-fn random_shift(seed: u64, old_leads: Bool) -> (Text, Text) {
+fn random_shift(seed: u64, old_leads: Bool, scale: Scale) -> (Text, Text) {
   var rng = random.new(seed), rules = List<Spacing>()
-  capacities = List.filled_by(1 + rng.below(5), _ => Int(1 + rng.below(4)))
-  for _ in 0..rng.below(5) {
+  capacities = List.filled_by(1 + rng.below(scale.lanes), _ => Int(1 + rng.below(4)))
+  for _ in 0..rng.below(scale.rules + 1) {
     limit = 1 + rng.below(2)
     rules.push_unique(Spacing {
       option: options[rng.below(3)],
       limit,
-      window: limit + 1 + rng.below(4),
+      window: limit + 1 + rng.below(scale.gap),
     })
   }
 
@@ -152,8 +159,8 @@ fn random_shift(seed: u64, old_leads: Bool) -> (Text, Text) {
 
   var plant = Plant { old_leads, capacities, rules, lanes: capacities.map(_ => List<Car>()) }
   var painted = 0
-  for _ in 0..rng.below(150) {
-    kind = rng.below(10)
+  for event in 0..scale.head_start + rng.below(150) {
+    kind = if event < scale.head_start { 0 } else { rng.below(10) }
     if kind < 4 {
       due = if rng.below(20) == 0 { 4294967295 } else { plant.call + rng.below(15) }
       fitted =
@@ -184,8 +191,30 @@ fn random_shift(seed: u64, old_leads: Bool) -> (Text, Text) {
 }
 
 test "a random shift's report is the model's" (seed: u64, lead: Lead) {
-  (text, expected) = random_shift(seed, lead == :old)
+  (text, expected) = random_shift(seed, lead == :old, small)
   expect render(shadow.run(shift.parse(text), lead)) == expected
+}
+
+test "a large plant's report is the model's" {
+  lead = each(Lead.all)
+  (text, expected) = random_shift(u64(each(0..8)), lead == :old, large)
+  expect render(shadow.run(shift.parse(text), lead)) == expected
+}
+
+test "a body that breaks three rules has a line for each" {
+  rules = "space roof 1 in 2\nspace tow 1 in 2\nspace roof 1 in 3\n"
+  text = "lanes 2\n" + rules + "paint A due 9 roof tow\npaint B due 9 tow roof"
+  lines = report_lines(shadow.run(shift.parse(text), each(Lead.all)))
+  expect lines[..6] == [
+    "call 1: A from lane 1",
+    "call 2: B from lane 1",
+    "  breach: B breaks roof 1 in 2",
+    "  breach: B breaks tow 1 in 2",
+    "  breach: B breaks roof 1 in 3",
+    "",
+  ]
+
+  expect lines.has("released: 2 of 2") and lines.has("breaches: 3")
 }
 
 test "a large number is printed as plain digits" {

@@ -30,6 +30,22 @@ test "a differing choice is scored, and the body that was passed over still leav
     and delivery.difference?.gain == Score { spacing: 0, lateness: 8, holds: 0 }
 }
 
+test "a differing choice is scored in the last of many lanes" {
+  lanes = each(9, 65, 260)
+  var text = "lanes" + " 1".repeat(lanes)
+  for number in 1..lanes { text.add(";paint B{number} due 9") }
+  expect play(text + ";paint Z due 1").steps[0] is :delivery(delivery)
+    and delivery.release.lane == lanes - 1
+    and delivery.difference?.gain == Score { spacing: 0, lateness: 8, holds: 0 }
+}
+
+test "the old controller keeps the last of many rules" {
+  var text = "lanes 2 1"
+  for number in 1..=70 { text.add(";space option{number} 1 in 2") }
+  outcome = play(text + ";paint A due 9 option70;paint B due 9 option70;paint C due 9", :old)
+  expect outcome.buffer.released.map(body => body.name) == ["A", "C", "B"]
+}
+
 test "one disagreement doesn't hide the next" {
   expect story("lanes 1 1 1;paint A due 9;paint B due 2;paint C due 1") == "C/A B/A A"
 }

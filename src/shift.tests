@@ -42,6 +42,7 @@ test refusal {
   "lanes 1;;release"                         => "3 unknown_line"
   "lanes 1;call 2"                           => "2 bad_call"
   "lanes 1;space s 1 of 2"                   => "2 bad_space"
+  "lanes 1;space s x in 2"                   => "2 bad_space"
   "lanes 1;space s 0 in 2"                   => "2 bad_space"
   "lanes 1;space s 2 in 2"                   => "2 bad_space"
   "lanes 1;space s 1 in 2;space s 1 in 2"    => "3 repeated_rule"
