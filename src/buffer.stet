@@ -221,15 +221,10 @@ pub proof fn sizes_tell_if_all_left(buffer: Buffer) {
 
   if buffer.has_released_all() {
     prove every body in buffer.painted { copies(buffer.released, body.number) >= 1 }
-    prove buffer.entered == buffer.painted.size by {
-      if buffer.painted.last() is some(body) { prove copies(buffer.released, body.number) >= 1 }
-    }
 
     prove every lane in buffer.lanes { lane.bodies.size == 0 } by {
       if lane.bodies.first() is some(front) {
-        prove copies(lane.bodies, front.number) >= 1
         prove buffer.lanes.sum(other => copies(other.bodies, front.number)) >= 1
-        prove copies(buffer.released, front.number) >= 1
       }
     }
   }
@@ -264,7 +259,6 @@ pub fn Buffer.release(edit self, lane: Size) -> Release {
 
   // The front body is counted in its lane, so it can't be among those released as well.
   spec number = @lanes[lane].bodies[0].number
-  prove copies(@lanes[lane].bodies, number) >= 1
   prove copies(@released, number) == 0
 
   breaches = @breaches(lane)
