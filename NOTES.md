@@ -14,6 +14,7 @@
 5. Every breach is recorded, and nothing else is recorded as one.
 6. Assembly never goes without a body while one could leave.
 7. Both controllers make each choice from the same state, and every choice that differs is scored.
+8. No lane holds more bodies than the capacity that the shift gave it.
 
 ## Other rules
 - Time is counted in calls, from 1, and an empty call counts. Lateness totals cover only released bodies.

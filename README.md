@@ -43,15 +43,28 @@ After the last line, assembly goes on calling until no body can leave.
 - **Holds:** -5 if the lane has a held body, since the room that's made would trap a new body behind it.
 
 ## What's proved, checked and tested
-**Proved,** whatever the C code answers:
-- Only the front body of a lane leaves, and never while it lacks a part.
-- No body that enters a lane is lost or released twice, and no lane is overfilled.
-- A run that finishes has gone on until no body can leave or enter. If the buffer has a lane, and no body in its lanes is held, every body that it was given has then been released exactly once.
-- A spacing rule is broken only when every available front body would break one, and each release names exactly the rules that it broke.
+**Proved,** of the shift as it was read, and whatever the C code answers:
+- Each call is answered once and in order, from the lanes, rules, bodies and holds that the shift has given by then.
+- Only the front body of a lane leaves, and never while the shift says that it lacks a part.
+- No body is lost, altered or released twice, and no lane holds more than the shift's capacity for it.
+- A run that finishes has gone on until no body can leave or enter. If every missing part has come, each of the shift's bodies has then been released exactly once.
 - A call goes empty only when no body can leave.
+- A spacing rule is broken only when every available front body would break one. Every release is recorded, with exactly the rules that it broke.
+- No body that the new controller may take has more points than the one that it chooses.
+- A difference is recorded exactly when the two controllers choose different lanes. It has both bodies, and the new choice's points less the old one's, in the state before the release.
+- The report has a line for each release, breach and differing choice, and no other lines that begin as a breach or a difference does.
+- A run that finishes prints that report. It exits with 0 if every body was released, and with 1 if not.
 
-**Checked on every call:** the old controller's lanes, holds and recent releases match the command's before each choice, its entries go to a lane with room, and its choice is an available front body. When it leads, its choice is also checked for a needless breach.
+The proofs stop at the parser, at the C code, at how points are worked out, and at the wording of each line. They don't show that a run finishes, since the C code may crash, hang or be refused for a fault.
 
-**Only tested:** the C code, reading the shift and passing its events to the buffer, the scores, that a run finishes, and the report, including that it prints every breach and every differing choice. Whole reports are compared with a plain model's on random shifts. On one made-up shift of 20,000 bodies, the new choice has to have fewer breaches and less lateness than the old.
+**Checked on every call,** since nothing is proved about the C code:
+- The old controller's lanes, holds and recent releases match the command's just before each choice. It's proved that this check is never skipped, and that it compares all three.
+- Its entries go to a lane with room, and its choice is an available front body. When it leads, its choice is also checked for a needless breach.
+
+**Only tested:**
+- Reading the shift and `--lead`, the points and their ties, that a run finishes, and the report's wording, order, totals, late holds and stranded bodies.
+- The old controller's entries and choices, that it's given the right rules and options, and that realigning it works.
+- Whole reports are compared with a plain model's on random shifts, with up to 40 lanes and 12 rules. On one made-up shift of 20,000 bodies, the new choice has to have fewer breaches and less lateness than the old.
+- The C code's handling of memory. test/memory.sh makes random calls of the module and its glue under the address, leak and undefined-behavior sanitizers. It's skipped if the C compiler doesn't have them.
 
 Each call takes time in proportion to the bodies in the lanes and the length of the rules' windows. With 8 lanes of 8, a million bodies take about 20 seconds and 1.2 GB.
