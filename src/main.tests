@@ -96,6 +96,20 @@ test "a shift that can't be used prints no report" with scenarios {
   })
 }
 
+test "a comment can't hide the lines after a bare carriage return" with scenarios {
+  (input, line) = each(
+    ("lanes 2\npaint A due 1\n# seats are short\rhold A seats\ncall\n", 3),
+    ("lanes 2  # early\rpaint A due 1\rcall\r", 1),
+  )
+
+  with_tool(() => {
+    expect run_command("-", input: input) == CommandResult {
+      exit_code: 2,
+      stderr: "lanes: line {line}: this line has a line break that isn't LF or CR LF\n",
+    }
+  })
+}
+
 test "a fault of the old controller prints no report" with scenarios {
   Controllers.release.answer_next(some(7))
   with_tool(() => {
