@@ -25,6 +25,35 @@ test "every kind of line is read, however the file's lines end" {
   ]
 }
 
+// Each way that an editor may show the end of a line: Unicode's line breaks, and the mixtures that
+// converting a file can leave.
+table Ending   | bytes: Str {
+  lf           | "\n"
+  cr_lf        | "\r\n"
+  cr_cr_lf     | "\r\r\n"
+  lf_cr        | "\n\r"
+  new_page     | "\n\x0c"
+  cr           | "\r"
+  vertical_tab | "\x0b"
+  form_feed    | "\x0c"
+  next_line    | "\u{85}"
+  line         | "\u{2028}"
+  paragraph    | "\u{2029}"
+}
+
+test "no line is lost: a shift is read whole, or refused where lines run together" {
+  lines = ["lanes 2", "space roof 1 in 2", "paint A due 1 roof", "# short", "hold A seats", "call"]
+  cut = each(1..lines.size)
+  ending = each(Ending.all).bytes
+  text = lines[..cut].join("\n") + each("", " ", "  # a note") + ending + lines[cut..].join("\n")
+
+  if ending.has('\n') {
+    expect parse(text) == parse(lines.join("\n"))
+  } else {
+    expect parse(text) fails InvalidShift { line_number, .. } and line_number == cut
+  }
+}
+
 // The line that's refused, and why. A semicolon stands for a line's end.
 fn refusal(text: Str) -> Text {
   _ = parse(text.replace(";", "\n")) catch e { return "{e.line_number} {e.problem.name}" }
