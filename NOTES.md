@@ -23,5 +23,6 @@
 - Waiting bodies enter in the order of painting, as soon as there's room.
 - A hold on a body that has already left is reported as too late. It isn't an error, since a recorded shift had another order of release.
 - A shift is refused, at its first bad line and with no report, for an option that no rule names, a repeated body, rule or hold, a hold on an unpainted body, a supply with no hold, or a control character in a word.
+- A line ends with LF or CR LF. Any other line break inside one, such as a bare CR, is refused, even in a comment.
 - A shift's numbers go up to 4294967295. A capacity is at least 1, and a rule's limit is at least 1 and less than its window.
 - A fault of the old controller stops the run, with no report.

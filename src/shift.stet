@@ -41,6 +41,7 @@ pub proof fn call_follows_its_past(events: [Event], at: Int) {
 
 pub table Problem | message: LogLine {
   not_text        | "the line isn't printable UTF-8"
+  stray_break     | "this line has a line break that isn't LF or CR LF"
   unknown_line    | "expected lanes, space, paint, hold, supply or call"
   bad_lanes       | "expected `lanes CAPACITY...`, each from 1 to 4294967295"
   bad_space       | "expected `space OPTION LIMIT in WINDOW`, with 1 <= LIMIT < WINDOW <= 4294967295"
@@ -76,10 +77,16 @@ pub fn parse(input: [u8]) -> Shift {
   parser.shift
 }
 
+// An editor may start a new line at any of these, so a comment mustn't be allowed to run past one.
+const other_line_breaks: List<Text> = ["\r", "\x0b", "\x0c", "\u{85}", "\u{2028}", "\u{2029}"]
+
 // The words before any comment. They're printed in the report, so none may control a terminal.
 fn words_of(line: [u8]) -> List<Str> {
+  content = line.trim()
+  if other_line_breaks.any(mark => content.contains(mark)) { fail Problem.stray_break }
+
   var words = List<Str>()
-  for bytes in line.words() {
+  for bytes in content.words() {
     if bytes.starts_with("#") { break }
     word = bytes.utf8() else fail Problem.not_text
     if word.char_list().any(char => char.is_unsafe_to_print()) { fail Problem.not_text }
