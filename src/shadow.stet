@@ -108,6 +108,9 @@ pub fn run(shift: Shift, lead: Lead) -> Outcome {
     every body in bodies_in(shift.events) { result.buffer.released.count_of(body) == 1 }
   }
 
+  // No call is answered, not even as empty, without asking the controllers.
+  claim if succeeds { Outcome.answer_call.calls.size == result.calls }
+
   // No choice is made, and no body leaves, but where it's compared and recorded.
   claim never uses Controllers.release except [Outcome.answer_call]
   claim never uses Buffer.release except [Outcome.answer_call]
@@ -139,16 +142,23 @@ fn Outcome.play(edit self, edit controller: Controller, shift: Shift, lead: Lead
   }
 
   claim if succeeds { delivers_only_whole_bodies(@steps, shift) }
+  claim if succeeds { Outcome.answer_call.calls.size == @calls }
 
   // Each call is answered from just what the shift has said by then.
   claim before Outcome.answer_call(now, _, leader) {
     follows(now.buffer, shift, before_call(shift.events, now.calls + 1)) and leader == lead
   }
 
+  // No empty call is made up after the shift's own.
+  claim before Outcome.answer_call(now, _, _) {
+    now.calls < calls_in(shift.events) or not now.buffer.none_can_leave()
+  }
+
   for at, event in shift.events {
     invariant follows(@buffer, shift, shift.events[..at]) and @buffer.is_filled()
     invariant @calls == calls_in(shift.events[..at]) and answers_each_call(@steps, @calls)
     invariant delivers_only_whole_bodies(@steps, shift)
+    invariant Outcome.answer_call.calls.size == @calls
 
     match event {
       :paint(body) => {
@@ -176,6 +186,7 @@ fn Outcome.play(edit self, edit controller: Controller, shift: Shift, lead: Lead
     invariant follows(@buffer, shift, shift.events) and @buffer.is_filled()
     invariant @calls >= calls_in(shift.events) and answers_each_call(@steps, @calls)
     invariant delivers_only_whole_bodies(@steps, shift)
+    invariant Outcome.answer_call.calls.size == @calls
 
     @answer_call(edit controller, lead)
   }
