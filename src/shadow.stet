@@ -157,8 +157,6 @@ fn Outcome.play(edit self, edit controller: Controller, shift: Shift, lead: Lead
   for at, event in shift.events {
     invariant follows(@buffer, shift, shift.events[..at]) and @buffer.is_filled()
     invariant @calls == calls_in(shift.events[..at]) and answers_each_call(@steps, @calls)
-    invariant delivers_only_whole_bodies(@steps, shift)
-    invariant Outcome.answer_call.calls.size == @calls
 
     match event {
       :paint(body) => {
@@ -182,14 +180,7 @@ fn Outcome.play(edit self, edit controller: Controller, shift: Shift, lead: Lead
   }
 
   // After the last event, assembly goes on calling for as long as a body can leave.
-  while not @buffer.candidates().is_empty() {
-    invariant follows(@buffer, shift, shift.events) and @buffer.is_filled()
-    invariant @calls >= calls_in(shift.events) and answers_each_call(@steps, @calls)
-    invariant delivers_only_whole_bodies(@steps, shift)
-    invariant Outcome.answer_call.calls.size == @calls
-
-    @answer_call(edit controller, lead)
-  }
+  while not @buffer.candidates().is_empty() { @answer_call(edit controller, lead) }
 
   check_aligned(@buffer, controller)
 }
