@@ -4,7 +4,11 @@
 - **Whose choice stands when the two differ?** The spec says both "shadows" and "replacing". The new choice is released, and the old controller is realigned to it. `--lead old` does the reverse.
 - **Does an empty call count as spacing?** It doesn't here. A rule counts released bodies, so a gap on the line never excuses two sunroofs in a row.
 - **What if a hold is never cleared?** "A held body never leaves" wins over "each body is released". That body and those behind it stay, and are reported.
-- **How much does each concern weigh?** The spec gives no weights. Those in README.md were only tried on made-up shifts, and need a plant's real ones.
+- **How much does each concern weigh?** The spec gives no weights. Those in README.md were only tried on made-up shifts, and need a plant's real ones. On shifts with about as many options as the rules allow, the new choice had fewer breaches than the old, but usually more lateness.
+- **Should lane entry avoid a hold?** The spec keeps the old entry, which doesn't. A body can be put behind a held one while another lane is empty, and assembly then goes without.
+- **Should the report flag an old choice that's a needless breach?** When the new controller leads, it's only scored, and the score can favor it. With `--lead old` it stops the run. The C module in legacy/ hasn't been seen to make one.
+- **Should a crash or a hang of the old controller count as its fault, with exit code 3?** A crash exits with 101, like a bug of the command's own, and a hang has no time limit.
+- **Should a shift mark its end?** It doesn't, so a file that's cut short may be run as a shorter shift, with no warning.
 
 ## Rules that must always hold
 1. Only the front body of a lane leaves.

@@ -14,11 +14,11 @@ The report begins like this, and ends with totals:
       differs: new B, old A, score +18 (spacing +10, lateness +3, holds +5)
     call 2: E from lane 3, 1 call late
 
-A score uses the new policy's own weights, so it says why the two differ and can't favor the old choice. To judge which is better, run the shift again with the old choice released, and compare the breaches and lateness:
+A score uses the new policy's own weights, so it says why the two differ, and not which is better. It can only favor the old choice if that's a breach that could have been avoided. To judge them, run the shift again with the old choice released, and compare the breaches and lateness:
 
     tmp/main --lead old examples/short.shift
 
-It exits with 0 if every body was released, 1 if holds stranded some, 2 for a bad command line or shift, and 3 if the old controller misbehaved.
+It exits with 0 if every body was released, 1 if holds stranded some, 2 for a bad command line or shift, and 3 if the old controller's answer was refused. It exits with 101 if the C code crashes or returns a number that can't be a lane or a body, such as -2, or if the report can't be written. If the C code hangs, so does the command.
 
 ## A shift
 A shift is a file, or `-` for standard input. The lanes come first, then the rules, and then the events in order. A word that starts with `#` begins a comment.
@@ -48,7 +48,7 @@ After the last line, assembly goes on calling until no body can leave.
 - Only the front body of a lane leaves, and never while the shift says that it lacks a part.
 - No body is lost, altered or released twice, and no lane holds more than the shift's capacity for it.
 - A run that finishes has gone on until no body can leave or enter. If every missing part has come, each of the shift's bodies has then been released exactly once.
-- A call goes empty only when no body can leave.
+- A call goes empty only when no body can leave, and no empty call is added to the shift's own.
 - A spacing rule is broken only when every available front body would break one. Every release is recorded, with exactly the rules that it broke.
 - No body that the new controller may take has more points than the one that it chooses.
 - A difference is recorded exactly when the two controllers choose different lanes. It has both bodies, and the new choice's points less the old one's, in the state before the release.
@@ -62,9 +62,9 @@ The proofs stop at the parser, at the C code, at how points are worked out, and 
 - Its entries go to a lane with room, and its choice is an available front body. When it leads, its choice is also checked for a needless breach.
 
 **Only tested:**
-- Reading the shift and `--lead`, the points and their ties, that a run finishes, and the report's wording, order, totals, late holds and stranded bodies.
+- Reading the shift and `--lead`, the points and their ties, that a run finishes, and the report's wording, order, totals, empty calls, late holds and stranded bodies.
 - The old controller's entries and choices, that it's given the right rules and options, and that realigning it works.
 - Whole reports are compared with a plain model's on random shifts, with up to 40 lanes and 12 rules. On one made-up shift of 20,000 bodies, the new choice has to have fewer breaches and less lateness than the old.
 - The C code's handling of memory. test/memory.sh makes random calls of the module and its glue under the address, leak and undefined-behavior sanitizers. It's skipped if the C compiler doesn't have them.
 
-Each call takes time in proportion to the bodies in the lanes and the length of the rules' windows. With 8 lanes of 8, a million bodies take about 20 seconds and 1.2 GB.
+Each call goes through every body in the lanes, and through the rules' windows for each lane. With 8 lanes of 8 and short windows, a million bodies take 10 to 20 seconds and 1.2 GB. With windows as long as the shift, 20,000 bodies take 30 seconds.

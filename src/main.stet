@@ -1,5 +1,5 @@
 // The command. It exits with 0 if every body was released, 1 if holds left some in the buffer, 2 if
-// the command line or the shift can't be used, and 3 if the old controller misbehaved.
+// the command line or the shift can't be used, and 3 if the old controller's answer was refused.
 import cli
 import io
 import ./buffer { sizes_tell_if_all_left }
