@@ -1,27 +1,33 @@
 # Notes
 
 ## Open questions
-- **Whose choice stands when the two differ?** The spec says both "shadows" and "replacing". The new choice is released, and the old controller is realigned to it. `--lead old` does the reverse.
-- **Does an empty call count as spacing?** It doesn't here. A rule counts released bodies, so a gap on the line never excuses two sunroofs in a row.
-- **What if a hold is never cleared?** "A held body never leaves" wins over "each body is released". That body and those behind it stay, and are reported.
-- **How much does each concern weigh?** The spec gives no weights. Those in README.md were only tried on made-up shifts, and need a plant's real ones. On shifts with about as many options as the rules allow, the new choice had fewer breaches than the old, but usually more lateness.
-- **Should lane entry avoid a hold?** The spec keeps the old entry, which doesn't. A body can be put behind a held one while another lane is empty, and assembly then goes without.
-- **Should the report flag an old choice that's a needless breach?** When the new controller leads, it's only scored, and the score can favor it. With `--lead old` it stops the run. The C module in legacy/ hasn't been seen to make one.
-- **Should a crash or a hang of the old controller count as its fault, with exit code 3?** A crash exits with 101, like a bug of the command's own, and a hang has no time limit.
-- **Should a shift mark its end?** It doesn't, so a file that's cut short may be run as a shorter shift, with no warning.
+- **Should `--handover` refuse to replace the shift's own file?** It doesn't. FILE gets the handover, whatever it held.
+- **Should runs that share a handover file take turns?** They don't. Two at once can start from the same handover, and the last to finish replaces the other's.
 
 ## Rules that must always hold
 1. Only the front body of a lane leaves.
 2. A body that is missing a part never leaves.
-3. Each body is released exactly once: none is lost, none goes twice, and only a hold can keep one past the end of the shift.
+3. Each body is released exactly once: none is lost, none goes twice, and only a hold or a handover can keep one past the end of the shift.
 4. A spacing rule is broken only when every available front body would break one.
 5. Every breach is recorded, and nothing else is recorded as one.
 6. Assembly never goes without a body while one could leave.
 7. Both controllers make each choice from the same state, and every choice that differs is scored.
 8. No lane holds more bodies than the capacity that the shift gave it.
+9. Cutting a shift between any two events, and handing over with the same lanes, rules and lead, changes no release, empty call, breach, difference or score.
+10. Across handovers, no body is lost, released twice, or released while it lacks a part.
+11. A handover that's cut short before its `end` is never accepted.
+12. A run that fails leaves the `--handover` file as it was.
 
 ## Other rules
-- Time is counted in calls, from 1, and an empty call counts. Lateness totals cover only released bodies.
+- When the two choices differ, the new one is released and the old controller is realigned to it. `--lead old` does the reverse.
+- The weights are those in README.md, even where they accept more lateness for fewer breaches.
+- A spacing rule counts released bodies, so an empty call never excuses two sunroofs in a row.
+- A hold that's never cleared keeps its body, and those behind it. They're reported as stranded, or handed over.
+- Lane entry ignores holds. A body can be put behind a held one while another lane is empty.
+- An old choice that's a needless breach is only scored when the new controller leads. With `--lead old` it stops the run.
+- A crash of the old controller exits with 101, and a hang has no time limit.
+- A shift has no end mark, so one that's cut short may be run as a shorter shift.
+- Time is counted in calls, from 1 or on from a handover's `calls`, and an empty call counts. Lateness totals cover only released bodies.
 - A breach belongs to the body with the option that overfills a window. A body that breaks two rules makes two breaches.
 - A body that's missing several parts is held until the last one comes. It may be held while it waits for a lane, and still enters one.
 - Waiting bodies enter in the order of painting, as soon as there's room.
@@ -30,3 +36,7 @@
 - A line ends with LF or CR LF. Any other line break inside one, such as a bare CR, is refused, even in a comment.
 - A shift's numbers go up to 4294967295. A capacity is at least 1, and a rule's limit is at least 1 and less than its window.
 - A fault of the old controller stops the run, with no report.
+- A handover's holds may be read in any order, and its `calls` needn't match its `left` lines. Whoever deletes a `left` line has to delete that body's holds too.
+- A handed-over hold counts as given, so a shift that repeats it is refused.
+- If both files are bad, the first fault is named in this order: the shift's lanes and rules, the handover, the shift's events. A missing `end` is blamed on the line where the file ends.
+- The `--handover` file is replaced only after the report has been written. One that can't be opened gives no report, but a disk that fails later gives exit code 2 after the report.
