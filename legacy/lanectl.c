@@ -42,6 +42,20 @@ static void free_first(struct lc_queue *queue) {
   free(body);
 }
 
+static struct lc_body *new_body(const struct lanectl *lc, long id, const unsigned char *needs) {
+  struct lc_body *body = allocate(1, sizeof *body);
+
+  body->id = id;
+  body->needs = allocate(lc->rule_count, 1);
+  memcpy(body->needs, needs, lc->rule_count);
+  return body;
+}
+
+static void push_recent(struct lanectl *lc, struct lc_body *body) {
+  if (lc->recent.size == lc->recent.capacity) free_first(&lc->recent);
+  push_last(&lc->recent, body);
+}
+
 struct lanectl *lc_open(const unsigned long *capacities, long lane_count,
                         const struct lc_rule *rules, size_t rule_count) {
   struct lanectl *lc = allocate(1, sizeof *lc);
@@ -91,16 +105,26 @@ static long entry_lane(const struct lanectl *lc, const unsigned char *needs) {
 
 long lc_enter(struct lanectl *lc, long id, const unsigned char *needs) {
   long lane = entry_lane(lc, needs);
+
+  return lc_place(lc, lane, id, needs, 0) ? lane : LC_NO_LANE;
+}
+
+int lc_place(struct lanectl *lc, long lane, long id, const unsigned char *needs, int is_held) {
   struct lc_body *body;
 
-  if (lane == LC_NO_LANE) return LC_NO_LANE;
-  body = allocate(1, sizeof *body);
-  body->id = id;
-  body->needs = allocate(lc->rule_count, 1);
-  memcpy(body->needs, needs, lc->rule_count);
+  if (lane < 0 || lane >= lc->lane_count) return 0;
+  if (lc->lanes[lane].size == lc->lanes[lane].capacity) return 0;
+
+  body = new_body(lc, id, needs);
+  body->is_held = is_held;
   push_last(&lc->lanes[lane], body);
   lc->undo_lane = LC_NO_LANE; /* The released body's place may be taken now. */
-  return lane;
+  return 1;
+}
+
+void lc_remember(struct lanectl *lc, long id, const unsigned char *needs) {
+  push_recent(lc, new_body(lc, id, needs));
+  lc->undo_lane = LC_NO_LANE; /* The latest release has no lane to go back to. */
 }
 
 int lc_set_held(struct lanectl *lc, long id, int is_held) {
@@ -154,8 +178,7 @@ static long release_lane(const struct lanectl *lc) {
 static void release_from(struct lanectl *lc, long lane) {
   struct lc_queue *queue = &lc->lanes[lane];
 
-  if (lc->recent.size == lc->recent.capacity) free_first(&lc->recent);
-  push_last(&lc->recent, unlink_body(queue, queue->first));
+  push_recent(lc, unlink_body(queue, queue->first));
   lc->undo_lane = lane;
 }
 

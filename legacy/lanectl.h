@@ -43,6 +43,13 @@ void lc_close(struct lanectl *lc);
  * each body. `needs` has a flag, 0 or 1, for each rule. */
 long lc_enter(struct lanectl *lc, long id, const unsigned char *needs);
 
+/* Puts a body at the back of this lane, wherever lc_enter would have put it. Its id and `needs` are
+ * as for lc_enter. Returns 0, and changes nothing, if the lane is absent or full. */
+int lc_place(struct lanectl *lc, long lane, long id, const unsigned char *needs, int is_held);
+
+/* Adds a body that left before this controller was opened to the recent releases, as the latest. */
+void lc_remember(struct lanectl *lc, long id, const unsigned char *needs);
+
 /* Sets or clears a body's hold. Returns 0 if the body isn't in a lane. */
 int lc_set_held(struct lanectl *lc, long id, int is_held);
 
@@ -51,7 +58,7 @@ long lc_release(struct lanectl *lc);
 
 /* Puts the body that was just released back at the front of its lane, and releases from `lane` in
  * its place. Returns 0, and changes nothing, if that lane is the same one, empty or held, or if a
- * body has entered since. */
+ * body has entered, been placed or been remembered since. */
 int lc_overrule(struct lanectl *lc, long lane);
 
 #endif

@@ -27,15 +27,29 @@ static Controller *controller_Controller_open(U32Slice capacities, RatioList rul
   return (Controller *)lc_open(lc_capacities, (long)capacities.size, lc_rules, rules.size);
 }
 
-static IntOrNone controller_Controller_enter(Controller *self, int64_t body, IntList rules) {
-  struct lanectl *lc = unwrap(self);
+static unsigned char *needs_of(const struct lanectl *lc, IntList rules) {
   unsigned char *needs = stet_allocate(lc->rule_count + 1);  // Never of size 0.
   for (size_t i = 0; i < rules.size; i++) {
     if ((size_t)rules.data[i] >= lc->rule_count) abort();
     needs[rules.data[i]] = 1;
   }
 
-  return lane_or_none(lc_enter(lc, body, needs));
+  return needs;
+}
+
+static IntOrNone controller_Controller_enter(Controller *self, int64_t body, IntList rules) {
+  struct lanectl *lc = unwrap(self);
+  return lane_or_none(lc_enter(lc, body, needs_of(lc, rules)));
+}
+
+static bool controller_Controller_place(Controller *self, int64_t lane, Slot slot, IntList rules) {
+  struct lanectl *lc = unwrap(self);
+  return lc_place(lc, lane, slot.body, needs_of(lc, rules), slot.is_held);
+}
+
+static void controller_Controller_remember(Controller *self, int64_t body, IntList rules) {
+  struct lanectl *lc = unwrap(self);
+  lc_remember(lc, body, needs_of(lc, rules));
 }
 
 static bool controller_Controller_set_held(Controller *self, int64_t body, bool is_held) {

@@ -16,6 +16,12 @@ pub port Controllers {
   // Assigns a lane to a body that these rules apply to. It's none if every lane is full.
   Controller.enter(edit self, body: Size, rules: [Size]) -> Size?
 
+  // Puts a body at the back of this lane. Returns false, and changes nothing, if it has no room.
+  Controller.place(edit self, lane: Size, slot: Slot, rules: [Size]) -> Bool
+
+  // Counts a body that left in an earlier shift as the latest release.
+  Controller.remember(edit self, body: Size, rules: [Size])
+
   // Returns false if the body isn't in a lane.
   Controller.set_held(edit self, body: Size, is_held: Bool) -> Bool
 

@@ -83,3 +83,32 @@ test "an overrule that makes no sense changes nothing" {
   before = controller.state()
   expect not controller.overrule(lane) and controller.state() == before
 }
+
+test "a placed body stands where it's put, with its hold and its options" {
+  var controller = Controller.open([2, 2], [one_in_three])
+  held = Slot { body: 0, is_held: true }
+  expect controller.place(1, held, [0]) and controller.state().lanes == [[], [held]]
+  expect controller.enter(1, [0]) == 1 and controller.release() is none
+}
+
+test "a body can't be placed in a lane that's full or absent" {
+  var controller = two_lanes()
+  before = controller.state()
+  expect not controller.place(each(0, 2), Slot { body: 3, is_held: false }, [])
+  expect controller.state() == before
+}
+
+test "a remembered body counts in a window, until later ones push it out" {
+  (later, lane) = each((1, 1), (2, 0), (5, 0))
+  var controller = two_lanes()
+  controller.remember(10, [0])
+  for body in 0..later { controller.remember(11 + body, []) }
+  expect controller.state().recent.size == min(1 + later, 3) and controller.release() == lane
+}
+
+test "a remembered body can't be put back by an overrule" {
+  var controller = two_lanes()
+  expect controller.release() == 0
+  controller.remember(9, [])
+  expect not controller.overrule(1)
+}

@@ -84,18 +84,18 @@ static void check(Controller *controller, size_t entered, size_t released) {
   assert(state.recent.size == (released < lc->recent.capacity ? released : lc->recent.capacity));
 }
 
-enum call { ENTER, SET_HELD, RELEASE, OVERRULE, CALL_KINDS };
+enum call { ENTER, PLACE, REMEMBER, SET_HELD, RELEASE, OVERRULE, CALL_KINDS };
 
 /* How often each kind of call was refused, and how often it was carried out. */
 static long outcomes[CALL_KINDS][2];
 
-static bool enter(Controller *controller, int64_t body) {
+static IntList some_rules(Controller *controller) {
   IntList rules = {0};
   for (size_t rule = 0; rule < unwrap(controller)->rule_count; rule++) {
     if (below(4) == 0) stet_push(&rules, (int64_t)rule);
   }
 
-  return controller_Controller_enter(controller, body, rules).is_some;
+  return rules;
 }
 
 static void run_plant(void) {
@@ -108,8 +108,18 @@ static void run_plant(void) {
     enum call call = below(10) < entry_share ? ENTER : (enum call)below(CALL_KINDS);
     bool is_done;
     if (call == ENTER) {
-      is_done = enter(controller, entered);
+      is_done = controller_Controller_enter(controller, entered, some_rules(controller)).is_some;
       entered += is_done;
+    } else if (call == PLACE) {
+      int64_t lane = below(unwrap(controller)->lane_count + 4) - 2;
+      Slot slot = {.body = entered, .is_held = below(3) == 0};
+      is_done = controller_Controller_place(controller, lane, slot, some_rules(controller));
+      entered += is_done;
+    } else if (call == REMEMBER) {
+      controller_Controller_remember(controller, entered, some_rules(controller));
+      is_done = true;
+      entered++;
+      released++;
     } else if (call == SET_HELD) {
       int64_t body = below(entered + 2);
       is_done = controller_Controller_set_held(controller, body, below(3) == 0);
@@ -138,7 +148,8 @@ int main(void) {
 
   /* A run that never reached one of these would show little. */
   for (int call = 0; call < CALL_KINDS; call++) {
-    assert(outcomes[call][false] > 1000 && outcomes[call][true] > 1000);
+    assert(outcomes[call][true] > 1000);
+    assert(outcomes[call][false] > 1000 || call == REMEMBER); /* That one can't be refused. */
   }
 
   return 0;
