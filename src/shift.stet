@@ -1,6 +1,7 @@
 // Reads a shift: the plant's lanes and rules, and then what happened, in order.
 import ./buffer { Capacity }
 import ./spacing { Body, Rule }
+import ./syntax { Problem, lines_of, parse_number, parse_options, words_of }
 
 // A part that's missing from the body with this number.
 pub data Hold { body: Size, part: Text }
@@ -39,26 +40,6 @@ pub proof fn call_follows_its_past(events: [Event], at: Int) {
   claim before_call(events, calls_in(events[..at]) + 1) == events[..at]
 }
 
-pub table Problem | message: LogLine {
-  not_text        | "the line isn't printable UTF-8"
-  stray_break     | "this line has a line break that isn't LF or CR LF"
-  unknown_line    | "expected lanes, space, paint, hold, supply or call"
-  bad_lanes       | "expected `lanes CAPACITY...`, each from 1 to 4294967295"
-  bad_space       | "expected `space OPTION LIMIT in WINDOW`, with 1 <= LIMIT < WINDOW <= 4294967295"
-  bad_paint       | "expected `paint BODY due CALL OPTION...`, with CALL from 0 to 4294967295"
-  bad_hold        | "expected `hold BODY PART` or `supply BODY PART`"
-  bad_call        | "expected nothing after `call`"
-  no_lanes        | "the shift has to begin with its lanes"
-  repeated_lanes  | "the lanes were already given"
-  repeated_rule   | "this rule was already given"
-  late_rule       | "rules have to come before the first event"
-  repeated_body   | "this body was already painted"
-  unknown_option  | "this body has an option that no rule names"
-  unknown_body    | "this body hasn't been painted"
-  repeated_hold   | "this body is already held for this part"
-  unknown_hold    | "this body isn't held for this part"
-}
-
 pub data InvalidShift { line_number: Size, problem: Problem }
 
 type Parser { shift: Shift = Shift {}, numbers: Map<Text, Size> = Map(), holds: Set<Hold> = Set() }
@@ -67,8 +48,7 @@ pub fn parse(input: [u8]) -> Shift {
   claim if succeeds { result.capacities.size > 0 }
 
   var parser = Parser {}, line_number: Size = 0
-  text = input.strip_prefix("\u{feff}") else input
-  for line in text.split('\n') {
+  for line in lines_of(input) {
     line_number += 1
     parser.add(words_of(line)) catch problem { fail InvalidShift { line_number, problem } }
   }
@@ -76,27 +56,6 @@ pub fn parse(input: [u8]) -> Shift {
   if parser.shift.capacities.is_empty() { fail InvalidShift { line_number, problem: :no_lanes } }
   parser.shift
 }
-
-// An editor may start a new line at any of these, so a comment mustn't be allowed to run past one.
-const other_line_breaks: List<Text> = ["\r", "\x0b", "\x0c", "\u{85}", "\u{2028}", "\u{2029}"]
-
-// The words before any comment. They're printed in the report, so none may control a terminal.
-fn words_of(line: [u8]) -> List<Str> {
-  content = line.trim()
-  if other_line_breaks.any(mark => content.contains(mark)) { fail Problem.stray_break }
-
-  var words = List<Str>()
-  for bytes in content.words() {
-    if bytes.starts_with("#") { break }
-    word = bytes.utf8() else fail Problem.not_text
-    if word.char_list().any(char => char.is_unsafe_to_print()) { fail Problem.not_text }
-    words.push(word)
-  }
-
-  words
-}
-
-fn parse_number(word: Str) -> u32? { u32.of(try word.to_u64()) }
 
 fn Parser.add(edit self, words: [Str]) {
   keyword = words.first() else return
@@ -141,12 +100,7 @@ fn Parser.add_paint(edit self, words: [Str]) {
   due = parse_number(due_word) else fail Problem.bad_paint
   if @numbers.has(name) { fail Problem.repeated_body }
 
-  // A misspelled option would otherwise slip past its rule.
-  options = words[3..].map(word => Text(word))
-  if not options.all(option => @shift.rules.any(rule => rule.option == option)) {
-    fail Problem.unknown_option
-  }
-
+  options = parse_options(words[3..], @shift.rules)
   number = @numbers.size
   @numbers[name] = number
   @shift.events.push(:paint(Body { number, name, due, options }))
