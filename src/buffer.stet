@@ -76,6 +76,17 @@ pub fn Buffer.paint(edit self, take body: Body) {
   @painted.push(body)
 }
 
+// Adds a body that left in an earlier shift. Those come before all the others.
+pub fn Buffer.remember(edit self, body: Body) {
+  require body.number == @painted.size and @released.size == @painted.size
+  claim @painted == old @painted + [body] and @released == old @released + [body]
+  claim @lanes == old @lanes and identical(@missing, old @missing)
+
+  @painted.push(body)
+  @released.push(body)
+  @entered += 1
+}
+
 // The bodies that are painted but have no lane yet, with the next to enter first.
 pub fn Buffer.waiting(self) -> [Body] { @painted[@entered..] }
 
@@ -156,6 +167,12 @@ pub fn Buffer.is_held(self, number: Size) -> Bool {
   claim result == any part: Text { @lacks(number, part) }
 
   @missing.get(number) is some(parts) and not parts.is_empty()
+}
+
+pub fn Buffer.is_held_for(self, number: Size, part: Str) -> Bool {
+  claim result == @lacks(number, part)
+
+  @missing.get(number) is some(parts) and parts.has(part)
 }
 
 pub fn Buffer.missing_parts(self, number: Size) -> List<Text> {

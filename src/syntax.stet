@@ -19,6 +19,21 @@ pub table Problem | message: LogLine {
   unknown_body    | "this body hasn't been painted"
   repeated_hold   | "this body is already held for this part"
   unknown_hold    | "this body isn't held for this part"
+
+  // Only a handover can have the rest.
+  unknown_entry   | "expected calls, left, body, hold or end"
+  misplaced_line  | "expected one `calls` line, then any `left`, `body` and `hold`, then one `end`"
+  no_end          | "the handover has no `end`, so it may have been cut short"
+  bad_calls       | "expected `calls COUNT`, with COUNT from 0 to 4294967295"
+  bad_left        | "expected `left BODY OPTION...`"
+  bad_body        | "expected `body BODY in LANE due CALL OPTION...`, or `waiting` for `in LANE`"
+  bad_listed_hold | "expected `hold BODY PART`"
+  bad_end         | "expected nothing after `end`"
+  listed_twice    | "this body was already listed"
+  unlisted_body   | "the handover doesn't list this body"
+  unknown_lane    | "the shift has no such lane"
+  full_lane       | "this lane is already filled to its capacity"
+  passes_waiting  | "a body in a lane can't be listed after a waiting one"
 }
 
 pub fn lines_of(input: [u8]) -> List<[u8]> {

@@ -1,0 +1,114 @@
+// The buffer as one shift leaves it for the next, and the file that carries it.
+import ./buffer { Buffer, Capacity }
+import ./spacing { Body, Rule }
+import ./syntax { Problem, lines_of, parse_number, parse_options, words_of }
+
+pub data Handover { calls: u32, buffer: Buffer }
+
+pub data InvalidHandover { line_number: Size, problem: Problem }
+
+// The kinds of line, in the order that they have to come.
+type Keyword = calls | left | body | hold | end
+
+type Parser { handover: Handover, numbers: Map<Text, Size> = Map(), latest: Keyword? = none }
+
+// Reads a handover into the lanes and rules of the shift that takes it over. Bodies are numbered as
+// they're listed, which keeps the order of age among those that have yet to leave.
+pub fn parse(input: [u8], capacities: [Capacity], rules: [Rule]) -> Handover {
+  claim if succeeds {
+    result.buffer.capacities() == capacities and result.buffer.rules == rules
+  }
+
+  var parser = Parser { handover: Handover { calls: 0, buffer: Buffer.new(capacities, rules) } }
+  lines = lines_of(input)
+  for at, line in lines {
+    parser.add(words_of(line)) catch problem {
+      fail InvalidHandover { line_number: at + 1, problem }
+    }
+  }
+
+  if parser.latest != :end {
+    fail InvalidHandover { line_number: lines.size, problem: :no_end }
+  }
+
+  parser.handover
+}
+
+fn Keyword.may_follow(self, previous: Keyword?) -> Bool {
+  earlier = previous else return self == :calls
+  self != :calls and earlier != :end and Int(earlier) <= Int(self)
+}
+
+fn Parser.add(edit self, words: [Str]) {
+  first = words.first() else return
+  keyword = Keyword.from_name(first) else fail Problem.unknown_entry
+  if not keyword.may_follow(@latest) { fail Problem.misplaced_line }
+  @latest = keyword
+
+  rest = words[1..]
+  match keyword {
+    :calls => @add_calls(rest)
+    :left => @add_left(rest)
+    :body => @add_body(rest)
+    :hold => @add_hold(rest)
+    :end => if not rest.is_empty() { fail Problem.bad_end }
+  }
+}
+
+fn Parser.add_calls(edit self, words: [Str]) {
+  [count] = words else fail Problem.bad_calls
+  @handover.calls = parse_number(count) else fail Problem.bad_calls
+}
+
+fn Parser.add_name(edit self, name: Str) -> Size {
+  if @numbers.has(name) { fail Problem.listed_twice }
+  number = @handover.buffer.painted.size
+  @numbers[name] = number
+  number
+}
+
+fn Parser.add_left(edit self, words: [Str]) {
+  name = words.first() else fail Problem.bad_left
+  number = @add_name(name)
+
+  // The line gives no due call, and nothing asks for one once a body has left.
+  options = words[1..].map(word => Text(word))
+  @handover.buffer.remember(Body { number, name, due: 0, options })
+}
+
+fn Parser.add_body(edit self, words: [Str]) {
+  match words {
+    [name, "waiting", "due", due, ..] => @paint(name, due, words[4..])
+    [name, "in", lane, "due", due, ..] => {
+      @paint(name, due, words[5..])
+      @place(lane)
+    }
+    else => fail Problem.bad_body
+  }
+}
+
+fn Parser.paint(edit self, name: Str, due_word: Str, option_words: [Str]) {
+  due = parse_number(due_word) else fail Problem.bad_body
+  number = @add_name(name)
+  options = parse_options(option_words, @handover.buffer.rules)
+  @handover.buffer.paint(Body { number, name, due, options })
+}
+
+// Moves the body that was just painted into this lane.
+fn Parser.place(edit self, lane_word: Str) {
+  from_one = parse_number(lane_word) else fail Problem.bad_body
+  edit buffer = @handover.buffer
+  if not 1 <= from_one <= buffer.lanes.size { fail Problem.unknown_lane }
+
+  lane = Int(from_one) - 1
+  if buffer.waiting().size != 1 { fail Problem.passes_waiting }
+  if not buffer.has_room(lane) { fail Problem.full_lane }
+  buffer.enter(lane)
+}
+
+fn Parser.add_hold(edit self, words: [Str]) {
+  [name, part] = words else fail Problem.bad_listed_hold
+  number = @numbers.get(name) else fail Problem.unlisted_body
+  if @handover.buffer.is_held_for(number, part) { fail Problem.repeated_hold }
+  @handover.buffer.hold(number, part)
+}
