@@ -43,8 +43,8 @@ void lc_close(struct lanectl *lc);
  * each body. `needs` has a flag, 0 or 1, for each rule. */
 long lc_enter(struct lanectl *lc, long id, const unsigned char *needs);
 
-/* Puts a body at the back of this lane, wherever lc_enter would have put it. Its id and `needs` are
- * as for lc_enter. Returns 0, and changes nothing, if the lane is absent or full. */
+/* Puts a body at the back of this lane, wherever lc_enter would have put it. An older body needs a
+ * lower id. Returns 0, and changes nothing, if the lane is absent or full. */
 int lc_place(struct lanectl *lc, long lane, long id, const unsigned char *needs, int is_held);
 
 /* Adds a body that left before this controller was opened to the recent releases, as the latest. */

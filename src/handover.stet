@@ -5,6 +5,11 @@ import ./syntax { Problem, lines_of, parse_number, parse_options, words_of }
 
 pub data Handover { calls: u32, buffer: Buffer }
 
+// What a shift starts from if nothing is handed over.
+pub fn Handover.empty(capacities: [Capacity], rules: [Rule]) -> Handover {
+  Handover { calls: 0, buffer: Buffer.new(capacities, rules) }
+}
+
 pub data InvalidHandover { line_number: Size, problem: Problem }
 
 // The kinds of line, in the order that they have to come.
@@ -19,7 +24,7 @@ pub fn parse(input: [u8], capacities: [Capacity], rules: [Rule]) -> Handover {
     result.buffer.capacities() == capacities and result.buffer.rules == rules
   }
 
-  var parser = Parser { handover: Handover { calls: 0, buffer: Buffer.new(capacities, rules) } }
+  var parser = Parser { handover: Handover.empty(capacities, rules) }
   lines = lines_of(input)
   for at, line in lines {
     parser.add(words_of(line)) catch problem {

@@ -1,8 +1,9 @@
 // The command. It exits with 0 if every body was released, 1 if holds left some in the buffer, 2 if
-// the command line or the shift can't be used, and 3 if the old controller's answer was refused.
+// the command line or a file can't be used, and 3 if the old controller's answer was refused.
 import cli
 import io
 import ./buffer { sizes_tell_if_all_left }
+import ./handover
 import ./report
 import ./shadow
 import ./shift
@@ -11,13 +12,16 @@ import ./shift
 data Options {
   file: cli.FileOrDash,      // the shift, or - for standard input
   lead: shadow.Lead = :new,  // whose choice is released when they differ
+  from: cli.File?,           // start from this handover
 }
 
-Options is cli.Cli { file as "SHIFT", lead as "--lead" }
+Options is cli.Cli { file as "SHIFT", lead as "--lead", from as "--from FILE" }
 
 fn main() -> u8 {
   // The shift that was read is the one that's run.
-  claim before shadow.run(given, _) { last shift.parse(_) returned read and identical(given, read) }
+  claim before shadow.run(given, _) {
+    last shift.parse(_, _) returned read and identical(given, read)
+  }
 
   // A run that finishes prints its whole report, and exits with 0 just if each body left once.
   claim every shadow.run(_, _) returned finished {
@@ -30,8 +34,16 @@ fn main() -> u8 {
     return io.report(2, "lanes: {e}")
   }
 
-  parsed = shift.parse(input) catch e {
-    return io.report(2, "lanes: line {e.line_number}: {e.problem.message}")
+  handed_over = read_if_given(options.from) catch e { return io.report(2, "lanes: {e}") }
+  parsed = shift.parse(input, handed_over) catch e {
+    return match e {
+      shift.InvalidShift(bad) =>
+        io.report(2, "lanes: line {bad.line_number}: {bad.problem.message}")
+      handover.InvalidHandover(bad) => {
+        file = options.from else panic("only --from gives a handover")
+        io.report(2, "lanes: {file}: line {bad.line_number}: {bad.problem.message}")
+      }
+    }
   }
 
   outcome = shadow.run(parsed, options.lead) catch e {
@@ -42,3 +54,5 @@ fn main() -> u8 {
   Console.print(report.render(outcome))
   if outcome.buffer.released.size == outcome.buffer.painted.size { 0 } else { 1 }
 }
+
+fn read_if_given(file: cli.File?) -> List<u8>? { io.reader(try file?.path()).read_all() }

@@ -119,3 +119,55 @@ test "a fault of the old controller prints no report" with scenarios {
     }
   })
 }
+
+test "a shift starts from where someone who walked the lanes found the bodies" with scenarios {
+  walked = """
+    # walked at six
+    calls 100
+    left P sunroof
+    left Q towbar
+
+    body R in 3 due 101 sunroof
+    body S in 2 due 105
+    body T in 2 due 106 sunroof
+    body U waiting due 99
+    end
+    """
+
+  input = "lanes 2 2 2\nspace sunroof 1 in 3\n"
+  with_tool(() => {
+    scenarios.write_file("walked.hand", walked)
+    expect run_command("--lead old --from walked.hand -", input: input) == CommandResult {
+      stdout: """
+        call 101: S from lane 2
+          differs: new U, old S, score +6 (spacing 0, lateness +6, holds 0)
+        call 102: R from lane 3, 1 call late
+        call 103: U from lane 1, 4 calls late
+        call 104: T from lane 2
+          breach: T breaks sunroof 1 in 3
+
+        released: 4 of 4
+        empty calls: 0
+        breaches: 1
+        late bodies: 2, by 5 calls in all
+        differing choices: 1, scoring +6 in all
+
+        """,
+    }
+  })
+}
+
+test "a handover that can't be used is named, and prints no report" with scenarios {
+  (name, message) = each(
+    ("cut.hand", "cut.hand: line 3: the handover has no `end`, so it may have been cut short"),
+    ("full.hand", "full.hand: line 3: this lane is already filled to its capacity"),
+    ("absent.hand", "\"absent.hand\": no such file or folder"),
+  )
+
+  with_tool(() => {
+    scenarios.write_file("cut.hand", "calls 3\nbody A in 1 due 4\n")
+    scenarios.write_file("full.hand", "calls 0\nbody A in 1 due 1\nbody B in 1 due 2\nend\n")
+    expect run_command("--from {name} -", input: "lanes 1 3\ncall\n")
+      == CommandResult { exit_code: 2, stderr: "lanes: {message}\n" }
+  })
+}

@@ -146,7 +146,7 @@ fn total_lines(outcome: Outcome, deliveries: [Delivery]) -> List<Text> {
   late_bodies = deliveries.count(delivery => calls_late(delivery) > 0)
   late_calls = deliveries.sum(delivery => calls_late(delivery))
   [
-    "released: {deliveries.size} of {outcome.buffer.painted.size}",
+    "released: {deliveries.size} of {outcome.buffer.painted.size - outcome.left_before}",
     "empty calls: {outcome.steps.count(step => step is :empty_call(_))}",
     "breaches: {deliveries.sum(delivery => delivery.release.breaches.size)}",
     "late bodies: {late_bodies}, by {count_of_calls(late_calls)} in all",

@@ -27,16 +27,20 @@ pub type Step =
 pub type Outcome {
   pub readonly buffer: Buffer,
   pub readonly steps: List<Step> = [],
-  pub readonly calls: Size = 0,
+  pub readonly calls: Size,        // This includes the calls of earlier shifts.
+  pub readonly left_before: Size,  // This many of the released bodies left in earlier shifts.
 }
-  // There's one delivery for each body that left, in order.
-  claim deliveries_in(@steps).map(delivery => delivery.release.body) == @buffer.released
+  // There's one delivery for each body that left in this shift, in order.
+  claim @left_before <= @buffer.released.size
+    and deliveries_in(@steps).map(delivery => delivery.release.body)
+      == @buffer.released[@left_before..]
 
   // Each names exactly the rules that its body broke, given those that left before it.
   claim every at, delivery in deliveries_in(@steps) {
-    at < @buffer.released.size
-      and delivery.release.breaches
-        == @buffer.rules.filter(rule => ends_in_breach(@buffer.released[..at + 1], rule))
+    @left_before + at < @buffer.released.size
+      and delivery.release.breaches == @buffer.rules.filter(
+        rule => ends_in_breach(@buffer.released[..@left_before + at + 1], rule)
+      )
   }
 
   // What has been recorded is never changed.
@@ -57,24 +61,27 @@ pub table Fault   | message: LogLine {
 
 pub data ControllerFault { calls: Size, fault: Fault }
 
-// Whether the buffer has the shift's lanes and rules, and the bodies and holds of these events.
+// Whether the buffer has the shift's lanes and rules, and the bodies and holds of its start and of
+// these events.
 pub spec fn follows(buffer: Buffer, shift: Shift, events: [Event]) -> Bool {
   buffer.capacities() == shift.capacities
     and buffer.rules == shift.rules
-    and buffer.painted == bodies_in(events)
+    and buffer.painted == shift.start.buffer.painted + bodies_in(events)
+    and shift.start.buffer.released.is_prefix_of(buffer.released)
     and every number: Size, part: Text {
-      buffer.lacks(number, part) == is_missing(events, number, part)
+      buffer.lacks(number, part) == is_missing(shift.start.buffer, events, number, part)
     }
 }
 
-// One step answers each call, in order.
-pub spec fn answers_each_call(steps: [Step], calls: Int) -> Bool {
-  last = steps.last() else return calls == 0
+// One step answers each call that follows the handed-over ones, in order.
+pub spec fn answers_each_call(steps: [Step], handed_over: Int, calls: Int) -> Bool {
+  last = steps.last() else return calls == handed_over
   earlier = steps[..steps.size - 1]
   match last {
-    :delivery(delivery) => delivery.call == calls and answers_each_call(earlier, calls - 1)
-    :empty_call(call) => call == calls and answers_each_call(earlier, calls - 1)
-    :late_hold(_) => answers_each_call(earlier, calls)
+    :delivery(delivery) =>
+      delivery.call == calls and answers_each_call(earlier, handed_over, calls - 1)
+    :empty_call(call) => call == calls and answers_each_call(earlier, handed_over, calls - 1)
+    :late_hold(_) => answers_each_call(earlier, handed_over, calls)
   }
 }
 
@@ -86,12 +93,16 @@ pub spec fn delivers_only_whole_bodies(steps: [Step], shift: Shift) -> Bool {
 }
 
 pub spec fn is_whole(delivery: Delivery, shift: Shift) -> Bool {
-  past = before_call(shift.events, delivery.call)
-  every part: Text { not is_missing(past, delivery.release.body.number, part) }
+  past = before_call(shift.events, delivery.call - shift.start.calls)
+  every part: Text {
+    not is_missing(shift.start.buffer, past, delivery.release.body.number, part)
+  }
 }
 
 pub spec fn leaves_no_hold(shift: Shift) -> Bool {
-  every number: Size, part: Text { not is_missing(shift.events, number, part) }
+  every number: Size, part: Text {
+    not is_missing(shift.start.buffer, shift.events, number, part)
+  }
 }
 
 pub fn run(shift: Shift, lead: Lead) -> Outcome {
@@ -99,17 +110,24 @@ pub fn run(shift: Shift, lead: Lead) -> Outcome {
     result.buffer.is_at_rest() and follows(result.buffer, shift, shift.events)
   }
 
-  claim if succeeds { result.calls >= calls_in(shift.events) }
-  claim if succeeds { answers_each_call(result.steps, result.calls) }
+  claim if succeeds { result.calls >= shift.start.calls + calls_in(shift.events) }
+  claim if succeeds {
+    answers_each_call(result.steps, shift.start.calls, result.calls)
+  }
+
   claim if succeeds { delivers_only_whole_bodies(result.steps, shift) }
 
   // If every missing part has come by the end, assembly has had each of the shift's bodies once.
   claim if succeeds and shift.capacities.size > 0 and leaves_no_hold(shift) {
-    every body in bodies_in(shift.events) { result.buffer.released.count_of(body) == 1 }
+    every body in shift.start.buffer.painted + bodies_in(shift.events) {
+      result.buffer.released.count_of(body) == 1
+    }
   }
 
   // No call is answered, not even as empty, without asking the controllers.
-  claim if succeeds { Outcome.answer_call.calls.size == result.calls }
+  claim if succeeds {
+    Outcome.answer_call.calls.size == result.calls - shift.start.calls
+  }
 
   // No choice is made, and no body leaves, but where it's compared and recorded.
   claim never uses Controllers.release except [Outcome.answer_call]
@@ -117,7 +135,13 @@ pub fn run(shift: Shift, lead: Lead) -> Outcome {
 
   ratios = shift.rules.map(rule => Ratio { limit: rule.limit, window: rule.window })
   var controller = Controller.open(shift.capacities.map(capacity => u32(capacity)), ratios)
-  var outcome = Outcome { buffer: Buffer.new(shift.capacities, shift.rules) }
+  start = shift.start
+  var outcome = Outcome {
+    buffer: start.buffer,
+    calls: start.calls,
+    left_before: start.buffer.released.size,
+  }
+
   outcome.play(edit controller, shift, lead) catch fault {
     fail ControllerFault { calls: outcome.calls, fault }
   }
@@ -132,31 +156,37 @@ pub fn run(shift: Shift, lead: Lead) -> Outcome {
 }
 
 fn Outcome.play(edit self, edit controller: Controller, shift: Shift, lead: Lead) {
-  proved require follows(@buffer, shift, []) and @steps.is_empty() and @calls == 0
+  proved require follows(@buffer, shift, []) and @steps.is_empty() and @calls == shift.start.calls
   claim if succeeds {
     @buffer.is_at_rest() and follows(@buffer, shift, shift.events)
   }
 
   claim if succeeds {
-    @calls >= calls_in(shift.events) and answers_each_call(@steps, @calls)
+    @calls >= shift.start.calls + calls_in(shift.events)
+      and answers_each_call(@steps, shift.start.calls, @calls)
   }
 
   claim if succeeds { delivers_only_whole_bodies(@steps, shift) }
-  claim if succeeds { Outcome.answer_call.calls.size == @calls }
+  claim if succeeds { Outcome.answer_call.calls.size == @calls - shift.start.calls }
 
   // Each call is answered from just what the shift has said by then.
   claim before Outcome.answer_call(now, _, leader) {
-    follows(now.buffer, shift, before_call(shift.events, now.calls + 1)) and leader == lead
+    follows(now.buffer, shift, before_call(shift.events, now.calls - shift.start.calls + 1))
+      and leader == lead
   }
 
   // No empty call is made up after the shift's own.
   claim before Outcome.answer_call(now, _, _) {
-    now.calls < calls_in(shift.events) or not now.buffer.none_can_leave()
+    now.calls < shift.start.calls + calls_in(shift.events) or not now.buffer.none_can_leave()
   }
+
+  share_start(@buffer, edit controller)
+  fill_lanes(edit @buffer, edit controller)
 
   for at, event in shift.events {
     invariant follows(@buffer, shift, shift.events[..at]) and @buffer.is_filled()
-    invariant @calls == calls_in(shift.events[..at]) and answers_each_call(@steps, @calls)
+    invariant @calls == shift.start.calls + calls_in(shift.events[..at])
+    invariant answers_each_call(@steps, shift.start.calls, @calls)
 
     match event {
       :paint(body) => {
@@ -185,6 +215,37 @@ fn Outcome.play(edit self, edit controller: Controller, shift: Shift, lead: Lead
   check_aligned(@buffer, controller)
 }
 
+// The old controller knows a body's options by the positions of the rules that name them.
+fn rules_on(buffer: Buffer, body: Body) -> List<Size> {
+  var rules = List<Size>()
+  for at, rule in buffer.rules {
+    if body.options.has(rule.option) { rules.push(at) }
+  }
+
+  rules
+}
+
+// The releases that the old controller should remember.
+fn recent_releases(buffer: Buffer) -> [Body] {
+  buffer.released.last_items(buffer.rules.map(rule => rule.window).max() else 1)
+}
+
+fn slot_of(buffer: Buffer, body: Body) -> Slot {
+  Slot { body: body.number, is_held: buffer.is_held(body.number) }
+}
+
+// Tells a newly opened controller what was handed over.
+fn share_start(buffer: Buffer, edit controller: Controller) {
+  for body in recent_releases(buffer) { controller.remember(body.number, rules_on(buffer, body)) }
+
+  for at, lane in buffer.lanes {
+    for body in lane.bodies {
+      is_placed = controller.place(at, slot_of(buffer, body), rules_on(buffer, body))
+      if not is_placed { fail Fault.not_realigned }
+    }
+  }
+}
+
 // Has the old controller assign lanes to the waiting bodies, while there's room.
 fn fill_lanes(edit buffer: Buffer, edit controller: Controller) {
   claim if succeeds { buffer.is_filled() }
@@ -192,12 +253,7 @@ fn fill_lanes(edit buffer: Buffer, edit controller: Controller) {
 
   while buffer.entered < buffer.painted.size and not buffer.is_full() {
     body = buffer.painted[buffer.entered]
-    var rules = List<Size>()
-    for at, rule in buffer.rules {
-      if body.options.has(rule.option) { rules.push(at) }
-    }
-
-    lane = controller.enter(body.number, rules) else fail Fault.bad_entry
+    lane = controller.enter(body.number, rules_on(buffer, body)) else fail Fault.bad_entry
     if not buffer.has_room(lane) { fail Fault.bad_entry }
     buffer.enter(lane)
     if buffer.is_held(body.number) { share_hold(buffer, edit controller, body.number) }
@@ -236,8 +292,10 @@ fn Outcome.answer_call(edit self, edit controller: Controller, lead: Lead) {
     @calls == old @calls + 1 and @steps.size == old @steps.size + 1
   }
 
-  claim if succeeds and answers_each_call(old @steps, old @calls) {
-    answers_each_call(@steps, @calls)
+  claim every handed_over: Int {
+    if succeeds and answers_each_call(old @steps, handed_over, old @calls) {
+      answers_each_call(@steps, handed_over, @calls)
+    }
   }
 
   claim if succeeds { @steps == old @steps + [@steps[@steps.size - 1]] }
@@ -365,12 +423,9 @@ fn check_aligned(buffer: Buffer, controller: Controller) {
     last Controllers.state(_) returned state and is_same_state(state, buffer)
   }
 
-  remembered = buffer.rules.map(rule => rule.window).max() else 1
   expected = State {
-    lanes: buffer.lanes.map(lane => {
-      lane.bodies.map(body => Slot { body: body.number, is_held: buffer.is_held(body.number) })
-    }),
-    recent: buffer.released.last_items(remembered).map(body => body.number),
+    lanes: buffer.lanes.map(lane => lane.bodies.map(body => slot_of(buffer, body))),
+    recent: recent_releases(buffer).map(body => body.number),
   }
 
   if controller.state() != expected { fail Fault.out_of_step }

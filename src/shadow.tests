@@ -3,13 +3,14 @@ import ./controller { Controllers }
 import ./shift as shifts
 
 // A semicolon stands for a line's end.
-fn play(text: Str, lead: Lead = :new) -> Outcome {
-  run(shifts.parse(text.replace(";", "\n")), lead)
+fn play(text: Str, lead: Lead = :new, from: Str = "calls 0;end") -> Outcome {
+  handed_over = from.replace(";", "\n")
+  run(shifts.parse(text.replace(";", "\n"), handed_over.bytes), lead)
 }
 
 // A word for each step. "B/A" is a release of B where the old controller chose A.
-fn story(text: Str) -> Text {
-  words = play(text).steps.map(step => match step {
+fn story(text: Str, from: Str = "calls 0;end") -> Text {
+  words = play(text, from: from).steps.map(step => match step {
     :delivery(delivery) => if delivery.difference is some(difference) {
       "{delivery.release.body.name}/{difference.old_choice.body.name}"
     } else {
@@ -123,3 +124,27 @@ test "even when it leads, the old controller can't break a rule needlessly" {
 }
 
 fn slots(bodies: [Size]) -> List<Slot> { bodies.map(body => Slot { body, is_held: false }) }
+
+test "both controllers space their first choice from the bodies that left before" {
+  from = "calls 2;left P roof;left Q;body A in 1 due 1 roof;body B in 2 due 9;end"
+  expect story("lanes 1 1;space roof 1 in 3", from) == "B A"
+  expect story("lanes 1 1;space roof 1 in 2", from) == "A B"
+}
+
+test "a handed-over hold lasts until its part comes, in a lane or waiting for one" {
+  from = "calls 0;body A {each("in 2", "waiting")} due 1;hold A seats;end"
+  expect story("lanes 1 1;call;supply A seats", from) == "empty A"
+}
+
+test "only a new hold on a body that left before is too late" {
+  from = "calls 1;left A;hold A seats;end"
+  expect story("lanes 1", from) == "" and story("lanes 1;hold A trim", from) == "late"
+}
+
+test "a handed-over body that's refused, or only said to be placed, stops the run" {
+  (answer, fault) = each((false, Fault.not_realigned), (true, Fault.out_of_step))
+  Controllers.place.answer_next(answer)
+  from = "calls 7;body A in 1 due 1;end"
+  expect play("lanes 1", from: from) fails ControllerFault { calls: 7, fault: found }
+    and found == fault
+}

@@ -1,5 +1,6 @@
 // Reads a shift: the plant's lanes and rules, and then what happened, in order.
-import ./buffer { Capacity }
+import ./buffer { Buffer, Capacity }
+import ./handover { Handover }
 import ./spacing { Body, Rule }
 import ./syntax { Problem, lines_of, parse_number, parse_options, words_of }
 
@@ -10,10 +11,12 @@ pub type Event = paint(Body) | hold(Hold) | supply(Hold) | call
 
 // Only `parse` makes one, so its bodies are numbered in order and its holds name painted bodies.
 pub type Shift {
-  pub readonly capacities: List<Capacity> = [],
-  pub readonly rules: List<Rule> = [],
-  pub readonly events: List<Event> = [],
+  pub readonly capacities: List<Capacity>,
+  pub readonly rules: List<Rule>,
+  pub readonly start: Handover,
+  pub readonly events: List<Event>,
 }
+  claim @start.buffer.capacities() == @capacities and @start.buffer.rules == @rules
 
 pub spec fn bodies_in(events: [Event]) -> [Body] {
   events.filter_map(event => if event is :paint(body) { some(body) } else { none })
@@ -21,12 +24,13 @@ pub spec fn bodies_in(events: [Event]) -> [Body] {
 
 pub spec fn calls_in(events: [Event]) -> Int { events.count(event => event is :call) }
 
-// Whether these events leave the body without the part: the last word on it was a hold.
-pub spec fn is_missing(events: [Event], number: Size, part: Str) -> Bool {
-  last = events.last() else return false
+// Whether these events leave the body without the part: the last word on it was a hold, or it was
+// missing at the start and there's been no word since.
+pub spec fn is_missing(start: Buffer, events: [Event], number: Size, part: Str) -> Bool {
+  last = events.last() else return start.lacks(number, part)
   if last is :hold(hold) and hold.body == number and hold.part == part { return true }
   if last is :supply(hold) and hold.body == number and hold.part == part { return false }
-  is_missing(events[..events.size - 1], number, part)
+  is_missing(start, events[..events.size - 1], number, part)
 }
 
 // What has happened by the time of this call. For a call past the shift's end, that's everything.
@@ -42,24 +46,63 @@ pub proof fn call_follows_its_past(events: [Event], at: Int) {
 
 pub data InvalidShift { line_number: Size, problem: Problem }
 
-type Parser { shift: Shift = Shift {}, numbers: Map<Text, Size> = Map(), holds: Set<Hold> = Set() }
+type Parser {
+  capacities: List<Capacity> = [],
+  rules: List<Rule> = [],
+  events: List<Event> = [],
+  numbers: Map<Text, Size> = Map(),
+  holds: Set<Hold> = Set(),
+  line_number: Size = 0,
+}
 
-pub fn parse(input: [u8]) -> Shift {
+// A handover is read between the rules and the events, since it has to fit the shift's lanes and
+// rules, and the events may name its bodies.
+pub fn parse(input: [u8], handed_over: [u8]? = none) -> Shift {
   claim if succeeds { result.capacities.size > 0 }
 
-  var parser = Parser {}, line_number: Size = 0
-  for line in lines_of(input) {
-    line_number += 1
-    parser.add(words_of(line)) catch problem { fail InvalidShift { line_number, problem } }
+  lines = lines_of(input)
+  first_event = lines.find_where(line => is_event(line)) else lines.size
+  var parser = Parser {}
+  parser.add_lines(lines[..first_event])
+  if parser.capacities.is_empty() {
+    fail InvalidShift { line_number: min(first_event + 1, lines.size), problem: :no_lanes }
   }
 
-  if parser.shift.capacities.is_empty() { fail InvalidShift { line_number, problem: :no_lanes } }
-  parser.shift
+  capacities = copy parser.capacities
+  rules = copy parser.rules
+  start = if handed_over is some(text) {
+    handover.parse(text, capacities, rules)
+  } else {
+    Handover.empty(capacities, rules)
+  }
+
+  parser.take_over(start.buffer)
+  parser.add_lines(lines[first_event..])
+  Shift { capacities, rules, start, events: take parser.events }
+}
+
+fn is_event(line: [u8]) -> Bool {
+  words = words_of(line) catch _ { return false }  // It's refused when its turn comes.
+  words is ["paint" | "hold" | "supply" | "call", ..]
+}
+
+fn Parser.take_over(edit self, buffer: Buffer) {
+  for body in buffer.painted {
+    @numbers[body.name] = body.number
+    for part in buffer.missing_parts(body.number) { @holds.add(Hold { body: body.number, part }) }
+  }
+}
+
+fn Parser.add_lines(edit self, lines: [[u8]]) {
+  for line in lines {
+    @line_number += 1
+    @add(words_of(line)) catch problem { fail InvalidShift { line_number: @line_number, problem } }
+  }
 }
 
 fn Parser.add(edit self, words: [Str]) {
   keyword = words.first() else return
-  if keyword != "lanes" and @shift.capacities.is_empty() { fail Problem.no_lanes }
+  if keyword != "lanes" and @capacities.is_empty() { fail Problem.no_lanes }
 
   rest = words[1..]
   match keyword {
@@ -68,18 +111,18 @@ fn Parser.add(edit self, words: [Str]) {
     "paint" => @add_paint(rest)
     "hold" => @add_hold(rest)
     "supply" => @add_supply(rest)
-    "call" => if rest.is_empty() { @shift.events.push(:call) } else { fail Problem.bad_call }
+    "call" => if rest.is_empty() { @events.push(:call) } else { fail Problem.bad_call }
     else => fail Problem.unknown_line
   }
 }
 
 fn Parser.add_lanes(edit self, words: [Str]) {
-  if not @shift.capacities.is_empty() { fail Problem.repeated_lanes }
+  if not @capacities.is_empty() { fail Problem.repeated_lanes }
   if words.is_empty() { fail Problem.bad_lanes }
 
   for word in words {
     number = parse_number(word) else fail Problem.bad_lanes
-    @shift.capacities.push(Capacity.of(number) else fail Problem.bad_lanes)
+    @capacities.push(Capacity.of(number) else fail Problem.bad_lanes)
   }
 }
 
@@ -90,9 +133,9 @@ fn Parser.add_rule(edit self, words: [Str]) {
   if not 1 <= limit < window { fail Problem.bad_space }
 
   rule = Rule { option, limit, window }
-  if not @shift.events.is_empty() { fail Problem.late_rule }
-  if @shift.rules.has(rule) { fail Problem.repeated_rule }
-  @shift.rules.push(rule)
+  if not @events.is_empty() { fail Problem.late_rule }
+  if @rules.has(rule) { fail Problem.repeated_rule }
+  @rules.push(rule)
 }
 
 fn Parser.add_paint(edit self, words: [Str]) {
@@ -100,10 +143,10 @@ fn Parser.add_paint(edit self, words: [Str]) {
   due = parse_number(due_word) else fail Problem.bad_paint
   if @numbers.has(name) { fail Problem.repeated_body }
 
-  options = parse_options(words[3..], @shift.rules)
+  options = parse_options(words[3..], @rules)
   number = @numbers.size
   @numbers[name] = number
-  @shift.events.push(:paint(Body { number, name, due, options }))
+  @events.push(:paint(Body { number, name, due, options }))
 }
 
 fn Parser.read_hold(self, words: [Str]) -> Hold {
@@ -115,12 +158,12 @@ fn Parser.add_hold(edit self, words: [Str]) {
   hold = @read_hold(words)
   if @holds.has(hold) { fail Problem.repeated_hold }
   @holds.add(hold)
-  @shift.events.push(:hold(hold))
+  @events.push(:hold(hold))
 }
 
 fn Parser.add_supply(edit self, words: [Str]) {
   hold = @read_hold(words)
   if not @holds.has(hold) { fail Problem.unknown_hold }
   @holds.swap_remove(hold)
-  @shift.events.push(:supply(hold))
+  @events.push(:supply(hold))
 }

@@ -56,7 +56,10 @@ test "no line is lost: a shift is read whole, or refused where lines run togethe
 
 // The line that's refused, and why. A semicolon stands for a line's end.
 fn refusal(text: Str) -> Text {
-  _ = parse(text.replace(";", "\n")) catch e { return "{e.line_number} {e.problem.name}" }
+  _ = parse(text.replace(";", "\n")) catch InvalidShift(e) {
+    return "{e.line_number} {e.problem.name}"
+  }
+
   "accepted"
 }
 
@@ -93,5 +96,29 @@ test "damaged input is read or refused, and never panics" (position: u16, new_by
   var input = copy sample.bytes
   index = Int(position) % input.size
   if new_byte is some(byte) { input[index] = byte } else { input.truncate(index) }
-  _ = parse(input) catch e { expect 1 <= e.line_number <= 10 }
+  _ = parse(input) catch InvalidShift(e) { expect 1 <= e.line_number <= 10 }
+}
+
+// The same, for a shift that follows this handover.
+fn refusal_after_handover(text: Str) -> Text {
+  handed_over = "calls 1\nleft A\nbody B in 2 due 1 s\nhold A x\nend"
+  _ = parse(text.replace(";", "\n"), handed_over.bytes) catch e {
+    return match e {
+      InvalidShift(bad) => "{bad.line_number} {bad.problem.name}"
+      handover.InvalidHandover(bad) => "handover {bad.line_number} {bad.problem.name}"
+    }
+  }
+
+  "accepted"
+}
+
+test refusal_after_handover {
+  "lanes 1 1;space s 1 in 2;supply A x;hold B x" => "accepted"
+  "lanes 1 1;space s 1 in 2;paint A due 1"       => "3 repeated_body"
+  "lanes 1 1;space s 1 in 2; \tpaint B due 1"    => "3 repeated_body"
+  "lanes 1 1;space s 1 in 2;hold A x"            => "3 repeated_hold"
+  "lanes 1 1;space s 1 in 2;supply B x"          => "3 unknown_hold"
+  "lanes 1 1;spcae s 1 in 2"                     => "2 unknown_line"
+  "lanes 1 1;call 2"                             => "handover 3 unknown_option"
+  "lanes 1;space s 1 in 2"                       => "handover 3 unknown_lane"
 }
