@@ -12,6 +12,9 @@ pub data Lane { capacity: Capacity, bodies: List<Body> }
 
 pub data Release { lane: Size, body: Body, breaches: List<Rule> }
 
+// A body that has yet to leave. It has no lane while it waits for one.
+pub data Standing { body: Body, lane: Size? }
+
 pub type Buffer {
   pub readonly rules: List<Rule>,
   pub readonly lanes: List<Lane>,
@@ -89,6 +92,17 @@ pub fn Buffer.remember(edit self, body: Body) {
 
 // The bodies that are painted but have no lane yet, with the next to enter first.
 pub fn Buffer.waiting(self) -> [Body] { @painted[@entered..] }
+
+// The bodies that have yet to leave, in order of painting.
+pub fn Buffer.remaining(self) -> List<Standing> {
+  var found = @waiting().map(body => Standing { body, lane: none })
+  for at, lane in @lanes {
+    found.append(lane.bodies.map(body => Standing { body, lane: at }))
+  }
+
+  found.sort_by_int(standing => standing.body.number)
+  found
+}
 
 pub spec fn Buffer.free_places(self, lane: Int) -> Int {
   if 0 <= lane < @lanes.size { @lanes[lane].capacity - @lanes[lane].bodies.size } else { 0 }

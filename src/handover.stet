@@ -1,5 +1,5 @@
 // The buffer as one shift leaves it for the next, and the file that carries it.
-import ./buffer { Buffer, Capacity }
+import ./buffer { Buffer, Capacity, Standing }
 import ./spacing { Body, Rule }
 import ./syntax { Problem, lines_of, parse_number, parse_options, words_of }
 
@@ -8,6 +8,37 @@ pub data Handover { calls: u32, buffer: Buffer }
 // What a shift starts from if nothing is handed over.
 pub fn Handover.empty(capacities: [Capacity], rules: [Rule]) -> Handover {
   Handover { calls: 0, buffer: Buffer.new(capacities, rules) }
+}
+
+pub fn render(calls: u32, buffer: Buffer) -> Text {
+  handover_lines(calls, buffer).join("\n") + "\n"
+}
+
+pub fn handover_lines(calls: u32, buffer: Buffer) -> List<Text> {
+  remaining = buffer.remaining()
+  var lines: List<Text> = ["calls {calls}"]
+  lines.append(buffer.released.map(body => left_line(body)))
+  lines.append(remaining.map(standing => body_line(standing)))
+  lines.append(hold_lines(buffer, buffer.released))
+  lines.append(hold_lines(buffer, remaining.map(standing => standing.body)))
+  lines.push("end")
+  lines
+}
+
+fn options_of(body: Body) -> Text { body.options.map(option => " {option}").join("") }
+
+fn left_line(body: Body) -> Text { "left {body.name}{options_of(body)}" }
+
+fn body_line(standing: Standing) -> Text {
+  body = standing.body
+  place = if standing.lane is some(lane) { "in {lane + 1}" } else { "waiting" }
+  "body {body.name} {place} due {body.due}{options_of(body)}"
+}
+
+fn hold_line(body: Body, part: Str) -> Text { "hold {body.name} {part}" }
+
+fn hold_lines(buffer: Buffer, bodies: [Body]) -> List<Text> {
+  bodies.flat_map(body => buffer.missing_parts(body.number).map(part => hold_line(body, part)))
 }
 
 pub data InvalidHandover { line_number: Size, problem: Problem }

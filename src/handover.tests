@@ -1,4 +1,4 @@
-import ./helpers { sunroofs }
+import ./helpers { buffer_of, sunroofs }
 
 const sample = """
   calls 2
@@ -83,4 +83,34 @@ test "a damaged handover is read or refused, and never panics" (position: u16, b
   var input = copy sample.bytes
   input[Int(position) % sample.size] = byte
   _ = read(input) catch e { expect 1 <= e.line_number <= 14 }
+}
+
+test "a handover is written as it was read" {
+  text = each(sample, "calls 0\nend\n")
+  handover = read(text)
+  expect render(handover.calls, handover.buffer) == text
+}
+
+test "bodies are written in order of release, then of painting, and their holds likewise" {
+  var buffer = buffer_of(["a dH", "bST", "c"])
+  buffer.paint(Body { number: 4, name: "e", due: 3, options: ["towbar", "sunroof"] })
+  buffer.enter(0)
+  for lane in [1, 0] { _ = buffer.release(lane) }
+  for number in [4, 1, 0, 2] { buffer.hold(number, "glass") }
+
+  expect render(5, buffer) == """
+    calls 5
+    left bST sunroof towbar
+    left a
+    body dH in 1 due 50
+    body c in 3 due 50
+    body e in 1 due 3 towbar sunroof
+    hold bST glass
+    hold a glass
+    hold dH glass
+    hold dH seats
+    hold e glass
+    end
+
+    """
 }
