@@ -40,3 +40,4 @@
 - A handed-over hold counts as given, so a shift that repeats it is refused.
 - If both files are bad, the first fault is named in this order: the shift's lanes and rules, the handover, the shift's events. A missing `end` is blamed on the line where the file ends.
 - The `--handover` file is replaced only after the report has been written. One that can't be opened gives no report, but a disk that fails later gives exit code 2 after the report.
+- If the disk fails after that file has been replaced, the old one is put back, so it has to be readable too. If that fails as well, the command says so.

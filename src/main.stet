@@ -1,5 +1,6 @@
-// The command. It exits with 0 if every body was released, 1 if holds left some in the buffer, 2 if
-// the command line or a file can't be used, and 3 if the old controller's answer was refused.
+// The command. It exits with 0 if every body was released or handed over, 1 if holds left some in
+// the buffer, 2 if the command line or a file can't be used, and 3 if the old controller's answer
+// was refused.
 import cli
 import io
 import ./buffer { sizes_tell_if_all_left }
@@ -13,20 +14,25 @@ data Options {
   file: cli.FileOrDash,      // the shift, or - for standard input
   lead: shadow.Lead = :new,  // whose choice is released when they differ
   from: cli.File?,           // start from this handover
+  handover: cli.File?,       // stop at the last line, and write the handover here
 }
 
-Options is cli.Cli { file as "SHIFT", lead as "--lead", from as "--from FILE" }
+Options is cli.Cli {
+  file as "SHIFT", lead as "--lead", from as "--from FILE", handover as "--handover FILE"
+}
 
 fn main() -> u8 {
   // The shift that was read is the one that's run.
-  claim before shadow.run(given, _) {
+  claim before shadow.run(given, _, _) {
     last shift.parse(_, _) returned read and identical(given, read)
   }
 
-  // A run that finishes prints its whole report, and exits with 0 just if each body left once.
-  claim every shadow.run(_, _) returned finished {
-    io.printed() == report.report_lines(finished).join("\n") + "\n"
-      and result == if finished.buffer.has_released_all() { 0 } else { 1 }
+  // A run that drains prints its whole report, and exits with 0 just if each body left once.
+  claim every shadow.run(_, _, _) returned finished {
+    if finished.ending == :drain {
+      io.printed() == report.report_lines(finished).join("\n") + "\n"
+        and result == if finished.buffer.has_released_all() { 0 } else { 1 }
+    }
   }
 
   options = cli.read<Options>("lanes") catch e { return cli.report(e) }
@@ -46,9 +52,12 @@ fn main() -> u8 {
     }
   }
 
-  outcome = shadow.run(parsed, options.lead) catch e {
+  ending: shadow.Ending = if options.handover is none { :drain } else { :hand_over }
+  outcome = shadow.run(parsed, options.lead, ending) catch e {
     return io.report(3, "lanes: at call {e.calls}, the old controller {e.fault.message}")
   }
+
+  if options.handover is some(file) { return hand_over(outcome, file) }
 
   proof sizes_tell_if_all_left(outcome.buffer)
   Console.print(report.render(outcome))
@@ -56,3 +65,54 @@ fn main() -> u8 {
 }
 
 fn read_if_given(file: cli.File?) -> List<u8>? { io.reader(try file?.path()).read_all() }
+
+data LostReport { cause: io.Error }
+
+// Prints the report, saves the handover and returns the exit code.
+fn hand_over(outcome: shadow.Outcome, file: cli.File) -> u8 {
+  calls = u32.of(outcome.calls)
+    else return io.report(2, "lanes: {file}: a handover's calls can't pass 4294967295")
+
+  // The report goes out before the file is replaced, so that a run that loses its report can be
+  // made again from the same handover.
+  save_after(file, handover.render(calls, outcome.buffer), () => {
+    io.write_stdout(report.render(outcome) + "\n") catch cause { fail LostReport { cause } }
+  }) catch e {
+    return match e {
+      io.Error(cause) => io.report(2, "lanes: {cause}")
+      LostReport(lost) => io.report(101, "lanes: {lost.cause}")
+    }
+  }
+
+  0
+}
+
+// Opens a new version of the file, calls `first`, and then puts that version in its place. If any
+// of this fails, the file is left as it was.
+fn save_after(file: cli.File, text: Str, first: fn() fails LostReport) {
+  var previous: List<u8>? = none, may_be_replaced = false
+  io.save_with(file.path(), add => {
+    previous = read_if_present(file)
+    add(text)
+    first()
+    may_be_replaced = true
+  }) catch e {
+    // A save can still fail after it has replaced the file, as it syncs the folder.
+    if may_be_replaced {
+      undo_save(file, text, previous) catch cause {
+        Log.line("lanes: the handover may have been replaced, and can't be put back: {cause}")
+      }
+    }
+
+    fail e
+  }
+}
+
+fn undo_save(file: cli.File, saved: Str, previous: [u8]?) {
+  if read_if_present(file) != saved.bytes { return }
+  if previous is some(contents) { io.save(file.path(), contents) } else { io.remove(file.path()) }
+}
+
+fn read_if_present(file: cli.File) -> List<u8>? {
+  io.read(file.path()) catch io.Error { reason: :missing, .. } { return none }
+}

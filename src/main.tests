@@ -3,6 +3,8 @@ import server/scenarios { CommandResult, run_command }
 import ./controller { Controllers }
 
 const short_shift: [u8] = embed "../examples/short.shift"
+const early_shift: [u8] = embed "../examples/early.shift"
+const late_shift: [u8] = embed "../examples/late.shift"
 
 fn with_tool(scene: fn()) { scenarios.run(main, autostart: false, files: [], scene) }
 
@@ -169,5 +171,156 @@ test "a handover that can't be used is named, and prints no report" with scenari
     scenarios.write_file("full.hand", "calls 0\nbody A in 1 due 1\nbody B in 1 due 2\nend\n")
     expect run_command("--from {name} -", input: "lanes 1 3\ncall\n")
       == CommandResult { exit_code: 2, stderr: "lanes: {message}\n" }
+  })
+}
+
+const after_early_shift = """
+  calls 1
+  left A sunroof
+  body B in 2 due 4
+  body C in 1 due 2 sunroof
+  body D in 1 due 3
+  body E waiting due 5
+  hold A trim
+  hold B seats
+  hold E glass
+  end
+
+  """
+
+const on_one_file = "--from buffer.hand --handover buffer.hand -"
+
+test "the README's chained shifts, then one that's refused, and one that drains" with scenarios {
+  plant = "lanes 2 1\nspace sunroof 1 in 3\n"
+  with_tool(() => {
+    expect run_command("--handover buffer.hand -", input: early_shift) == CommandResult {
+      stdout: """
+        call 1: A from lane 1
+        too late: A left before its hold for trim
+
+        released: 1 of 5
+        empty calls: 0
+        breaches: 0
+        late bodies: 0, by 0 calls in all
+        differing choices: 0, scoring 0 in all
+        handed over: 4
+
+        """,
+    }
+
+    expect scenarios.read_file("buffer.hand") == after_early_shift
+    expect run_command(on_one_file, input: late_shift) == CommandResult {
+      stdout: """
+        call 2: C from lane 1
+          breach: C breaks sunroof 1 in 3
+        too late: A left before its hold for mirror
+        call 3: B from lane 2
+
+        released: 2 of 5
+        empty calls: 0
+        breaches: 1
+        late bodies: 0, by 0 calls in all
+        differing choices: 0, scoring 0 in all
+        handed over: 3
+
+        """,
+    }
+
+    expect run_command(on_one_file, input: plant + "call\npaint A due 9\n")
+      == CommandResult { exit_code: 2, stderr: "lanes: line 4: this body was already painted\n" }
+    expect run_command("--from buffer.hand -", input: plant + "call\n") == CommandResult {
+      exit_code: 1,
+      stdout: """
+        call 4: D from lane 1, 1 call late
+        call 5: F from lane 2, 1 call late
+        stranded: E in lane 1, held for glass
+
+        released: 2 of 3
+        empty calls: 0
+        breaches: 0
+        late bodies: 2, by 2 calls in all
+        differing choices: 0, scoring 0 in all
+
+        """,
+    }
+  })
+}
+
+test "an emptied buffer is handed over with its calls and every body that left" with scenarios {
+  walked = "calls 0\nleft P sunroof\nbody R in 2 due 1 sunroof\nend\n"
+  input = "lanes 1 1\nspace sunroof 1 in 2\ncall\ncall\n"
+  with_tool(() => {
+    scenarios.write_file("walked.hand", walked)
+    expect run_command("--from walked.hand --handover next.hand -", input: input) == CommandResult {
+      stdout: """
+        call 1: R from lane 2
+          breach: R breaks sunroof 1 in 2
+        call 2: no body can leave
+
+        released: 1 of 1
+        empty calls: 1
+        breaches: 1
+        late bodies: 0, by 0 calls in all
+        differing choices: 0, scoring 0 in all
+        handed over: 0
+
+        """,
+    }
+
+    expect scenarios.read_file("walked.hand") == walked
+    expect scenarios.read_file("next.hand") == "calls 2\nleft P sunroof\nleft R sunroof\nend\n"
+  })
+}
+
+test "neither flag accepts a dash, and a file that can't be made gives no report" with scenarios {
+  flags = each("--from -", "--from=-", "--handover -", "--handover=-", "--handover absent/next")
+  with_tool(() => {
+    scenarios.write_file("short.shift", short_shift)
+    result = run_command("{flags} short.shift", input: "calls 0\nend\n")
+    expect result.exit_code == 2 and result.stdout == ""
+  })
+}
+
+test "calls may pass 4294967295, unless they have to be handed over" with scenarios {
+  input = "lanes 1\ncall\n"
+  with_tool(() => {
+    scenarios.write_file("buffer.hand", "calls 4294967294\nend\n")
+    expect run_command(on_one_file, input: input).exit_code == 0
+    expect run_command(on_one_file, input: input) == CommandResult {
+      exit_code: 2,
+      stderr: "lanes: buffer.hand: a handover's calls can't pass 4294967295\n",
+    }
+
+    expect scenarios.read_file("buffer.hand") == "calls 4294967295\nend\n"
+    expect run_command("--from buffer.hand -", input: input).stdout.lines()[0]
+      == "call 4294967296: no body can leave"
+  })
+}
+
+test "a fault of the old controller leaves the handover as it was" with scenarios {
+  Controllers.release.answer_next(some(7))
+  with_tool(() => {
+    scenarios.write_file("buffer.hand", after_early_shift)
+    expect run_command(on_one_file, input: late_shift).exit_code == 3
+    expect scenarios.read_file("buffer.hand") == after_early_shift
+  })
+}
+
+test "a kill, a power cut or a failing disk leaves the old handover or the new" with scenarios {
+  with_tool(() => {
+    scenarios.write_file("buffer.hand", after_early_shift)
+    scenarios.check_all_or_nothing(on_one_file, input: late_shift)
+  })
+}
+
+test "wherever the disk fails, the handover changes just if the run succeeds" with scenarios {
+  change = each(0..10)
+  name = each("buffer.hand", "next.hand")
+  with_tool(() => {
+    scenarios.write_file("buffer.hand", after_early_shift)
+    before = scenarios.read_file(name)
+    scenarios.main_host().edit_disk(disk => { disk.failing_changes = [change] })
+    result = run_command("--from buffer.hand --handover {name} -", input: late_shift)
+    expect result.exit_code == if scenarios.read_file(name) == before { 2 } else { 0 }
   })
 }

@@ -57,7 +57,7 @@ pub fn report_lines(outcome: Outcome) -> List<Text> {
     }
   }
 
-  lines.append(stranded_lines(outcome.buffer))
+  if outcome.ending == :drain { lines.append(stranded_lines(outcome.buffer)) }
   if not lines.is_empty() { lines.push("") }
   lines.append(total_lines(outcome, deliveries))
   lines
@@ -145,11 +145,17 @@ fn total_lines(outcome: Outcome, deliveries: [Delivery]) -> List<Text> {
   gains = deliveries.filter_map(delivery => delivery.difference?.gain)
   late_bodies = deliveries.count(delivery => calls_late(delivery) > 0)
   late_calls = deliveries.sum(delivery => calls_late(delivery))
-  [
+  var lines: List<Text> = [
     "released: {deliveries.size} of {outcome.buffer.painted.size - outcome.left_before}",
     "empty calls: {outcome.steps.count(step => step is :empty_call(_))}",
     "breaches: {deliveries.sum(delivery => delivery.release.breaches.size)}",
     "late bodies: {late_bodies}, by {count_of_calls(late_calls)} in all",
     "differing choices: {gains.size}, scoring {signed(gains.sum(gain => gain.total()))} in all",
   ]
+
+  if outcome.ending == :hand_over {
+    lines.push("handed over: {outcome.buffer.painted.size - outcome.buffer.released.size}")
+  }
+
+  lines
 }

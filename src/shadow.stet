@@ -11,6 +11,9 @@ import ./spacing { Body, ends_in_breach }
 // Whose choice is released. The other controller is realigned to it.
 pub type Lead = new | old
 
+// After the last event, assembly either goes on calling for as long as a body can leave, or stops.
+pub type Ending = drain | hand_over
+
 pub data Choice { lane: Size, body: Body }
 
 // `gain` is the new choice's score less the old one's, in the state that both chose from.
@@ -29,6 +32,7 @@ pub type Outcome {
   pub readonly steps: List<Step> = [],
   pub readonly calls: Size,        // This includes the calls of earlier shifts.
   pub readonly left_before: Size,  // This many of the released bodies left in earlier shifts.
+  pub readonly ending: Ending,
 }
   // There's one delivery for each body that left in this shift, in order.
   claim @left_before <= @buffer.released.size
@@ -105,10 +109,17 @@ pub spec fn leaves_no_hold(shift: Shift) -> Bool {
   }
 }
 
-pub fn run(shift: Shift, lead: Lead) -> Outcome {
-  claim if succeeds {
-    result.buffer.is_at_rest() and follows(result.buffer, shift, shift.events)
+pub spec fn has_ended(outcome: Outcome, shift: Shift) -> Bool {
+  match outcome.ending {
+    :drain => outcome.buffer.is_at_rest()
+    :hand_over =>
+      outcome.buffer.is_filled() and outcome.calls == shift.start.calls + calls_in(shift.events)
   }
+}
+
+pub fn run(shift: Shift, lead: Lead, ending: Ending = :drain) -> Outcome {
+  claim if succeeds { result.ending == ending and has_ended(result, shift) }
+  claim if succeeds { follows(result.buffer, shift, shift.events) }
 
   claim if succeeds { result.calls >= shift.start.calls + calls_in(shift.events) }
   claim if succeeds {
@@ -118,7 +129,7 @@ pub fn run(shift: Shift, lead: Lead) -> Outcome {
   claim if succeeds { delivers_only_whole_bodies(result.steps, shift) }
 
   // If every missing part has come by the end, assembly has had each of the shift's bodies once.
-  claim if succeeds and shift.capacities.size > 0 and leaves_no_hold(shift) {
+  claim if succeeds and ending == :drain and shift.capacities.size > 0 and leaves_no_hold(shift) {
     every body in shift.start.buffer.painted + bodies_in(shift.events) {
       result.buffer.released.count_of(body) == 1
     }
@@ -140,13 +151,14 @@ pub fn run(shift: Shift, lead: Lead) -> Outcome {
     buffer: start.buffer,
     calls: start.calls,
     left_before: start.buffer.released.size,
+    ending,
   }
 
   outcome.play(edit controller, shift, lead) catch fault {
     fail ControllerFault { calls: outcome.calls, fault }
   }
 
-  prove if shift.capacities.size > 0 and leaves_no_hold(shift) {
+  prove if ending == :drain and shift.capacities.size > 0 and leaves_no_hold(shift) {
     outcome.buffer.has_released_all()
   } by {
     all_leave_unless_held(outcome.buffer)
@@ -158,7 +170,7 @@ pub fn run(shift: Shift, lead: Lead) -> Outcome {
 fn Outcome.play(edit self, edit controller: Controller, shift: Shift, lead: Lead) {
   proved require follows(@buffer, shift, []) and @steps.is_empty() and @calls == shift.start.calls
   claim if succeeds {
-    @buffer.is_at_rest() and follows(@buffer, shift, shift.events)
+    @ending == old @ending and has_ended(self, shift) and follows(@buffer, shift, shift.events)
   }
 
   claim if succeeds {
@@ -209,8 +221,9 @@ fn Outcome.play(edit self, edit controller: Controller, shift: Shift, lead: Lead
     }
   }
 
-  // After the last event, assembly goes on calling for as long as a body can leave.
-  while not @buffer.candidates().is_empty() { @answer_call(edit controller, lead) }
+  if @ending == :drain {
+    while not @buffer.candidates().is_empty() { @answer_call(edit controller, lead) }
+  }
 
   check_aligned(@buffer, controller)
 }

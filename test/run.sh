@@ -10,3 +10,20 @@ status=0
 { cat shift; echo 'hold A seats'; } | "$PROGRAM" - > report || status=$?
 test "$status" = 1
 grep -qx 'stranded: A in lane 1, held for seats' report
+
+# A run that loses its report, or can't write its handover, changes no file.
+mkdir kept
+"$PROGRAM" --handover kept/buffer shift > report
+cp kept/buffer before
+printf 'lanes 1 1\ncall\n' > next
+
+status=0
+"$PROGRAM" --from kept/buffer --handover kept/buffer next >&- || status=$?
+test "$status" = 101
+
+status=0
+"$PROGRAM" --from kept/buffer --handover kept next > report || status=$?
+test "$status" = 2
+test ! -s report
+cmp before kept/buffer
+test "$(ls -A kept)" = buffer
