@@ -1,7 +1,8 @@
 // Compares whole reports with those of a plain model of the plant and of both controllers. The
 // model follows SPEC.md and README.md, and calls nothing of the program's.
 import random
-import ./shadow { Lead }
+import ./handover
+import ./shadow { Ending, Lead }
 import ./shift
 
 data Car { serial: Int, due: Int, options: List<Text> }
@@ -15,7 +16,10 @@ type Plant {
   queue: List<Car> = [],
   gone: List<Car> = [],
   holds: List<(Int, Text)> = [],
+  painted: Int = 0,
   call: Int = 0,
+  gone_before: Int = 0,
+  calls_before: Int = 0,
   lines: List<Text> = [],
   breaches: Int = 0,
   lateness: List<Int> = [],
@@ -111,23 +115,49 @@ fn Plant.stranded(self, car: Car, place: Str) -> Text {
   "stranded: B{car.serial} {place}, {if parts == "" { "behind a hold" } else { "held for {parts}" }}"
 }
 
-fn Plant.finish(edit self, painted: Int) -> Text {
-  while not @available().is_empty() { @answer() }
+fn Plant.finish(edit self, ending: Ending) -> Text {
+  if ending == :drain {
+    while not @available().is_empty() { @answer() }
 
-  var lines = copy @lines
-  for at, lane in @lanes {
-    lines.append(lane.map(car => @stranded(car, "in lane {at + 1}")))
+    for at, lane in @lanes {
+      @lines.append(lane.map(car => @stranded(car, "in lane {at + 1}")))
+    }
+
+    @lines.append(@queue.map(car => @stranded(car, "waiting for a lane")))
   }
 
-  lines.append(@queue.map(car => @stranded(car, "waiting for a lane")))
+  var lines = copy @lines
   if not lines.is_empty() { lines.push("") }
 
-  lines.push("released: {@gone.size} of {painted}")
-  lines.push("empty calls: {@call - @gone.size}")
+  released = @gone.size - @gone_before
+  lines.push("released: {released} of {@painted - @gone_before}")
+  lines.push("empty calls: {@call - @calls_before - released}")
   lines.push("breaches: {@breaches}")
   lines.push("late bodies: {@lateness.size}, by {calls(@lateness.sum())} in all")
   lines.push("differing choices: {@gains.size}, scoring {with_sign(@gains.sum())} in all")
+  if ending == :hand_over { lines.push("handed over: {@unreleased().size}") }
   lines.join("\n")
+}
+
+fn Plant.unreleased(self) -> List<Car> {
+  (@lanes.flat_map(lane => copy lane) + @queue).sorted_by(car => car.serial)
+}
+
+fn Plant.handover_text(self) -> Text {
+  var lines: List<List<Text>> = [["calls {@call}"]]
+  for car in @gone { lines.push(["left B{car.serial}"] + car.options) }
+  for car in @unreleased() {
+    place = @lanes.find_where(lane => lane.has(car)).map(at => "in {at + 1}") else "waiting"
+    lines.push(["body B{car.serial} {place} due {car.due}"] + car.options)
+  }
+
+  for car in @gone + @unreleased() {
+    for (serial, part) in @holds.sorted() {
+      if serial == car.serial { lines.push(["hold B{serial} {part}"]) }
+    }
+  }
+
+  lines.map(words => words.join(" ") + "\n").join("") + "end\n"
 }
 
 const options: List<Text> = ["sunroof", "towbar", "hybrid"]
@@ -139,9 +169,8 @@ data Scale { lanes: Int, rules: Int, gap: Int, head_start: Int }
 const small = Scale { lanes: 5, rules: 4, gap: 4, head_start: 0 }
 const large = Scale { lanes: 40, rules: 12, gap: 30, head_start: 90 }
 
-// Makes up a shift, and returns its text and the model's report of it.
-fn random_shift(seed: u64, old_leads: Bool, scale: Scale) -> (Text, Text) {
-  var rng = random.new(seed), rules = List<Spacing>()
+fn random_plant(edit rng: random.Rng, old_leads: Bool, scale: Scale) -> Plant {
+  var rules = List<Spacing>()
   capacities = List.filled_by(1 + rng.below(scale.lanes), _ => Int(1 + rng.below(4)))
   for _ in 0..rng.below(scale.rules + 1) {
     limit = 1 + rng.below(2)
@@ -152,14 +181,19 @@ fn random_shift(seed: u64, old_leads: Bool, scale: Scale) -> (Text, Text) {
     })
   }
 
-  var text = "lanes {capacities.map(capacity => "{capacity}").join(" ")}\n"
+  Plant { old_leads, capacities, rules, lanes: capacities.map(_ => List<Car>()) }
+}
+
+// Goes through made-up events, and returns the shift that tells of them.
+fn random_events(edit plant: Plant, edit rng: random.Rng, scale: Scale) -> Text {
+  rules = copy plant.rules
+  var text = "lanes {plant.capacities.map(capacity => "{capacity}").join(" ")}\n"
   for rule in rules {
     text.add("space {rule.option} {rule.limit} in {rule.window}\n")
   }
 
-  var plant = Plant { old_leads, capacities, rules, lanes: capacities.map(_ => List<Car>()) }
-  var painted = 0
   for event in 0..scale.head_start + rng.below(150) {
+    painted = plant.painted
     kind = if event < scale.head_start { 0 } else { rng.below(10) }
     if kind < 4 {
       due = if rng.below(20) == 0 { 4294967295 } else { plant.call + rng.below(15) }
@@ -168,7 +202,7 @@ fn random_shift(seed: u64, old_leads: Bool, scale: Scale) -> (Text, Text) {
       text.add("paint B{painted} due {due} {fitted.join(" ")}\n")
       plant.queue.push(Car { serial: painted, due, options: fitted })
       plant.fill()
-      painted += 1
+      plant.painted += 1
     } else if kind < 7 {
       text.add("call\n")
       plant.answer()
@@ -187,7 +221,15 @@ fn random_shift(seed: u64, old_leads: Bool, scale: Scale) -> (Text, Text) {
     }
   }
 
-  (text, plant.finish(painted))
+  text
+}
+
+// Makes up a shift, and returns its text and the model's report of it.
+fn random_shift(seed: u64, old_leads: Bool, scale: Scale) -> (Text, Text) {
+  var rng = random.new(seed)
+  var plant = random_plant(edit rng, old_leads, scale)
+  text = random_events(edit plant, edit rng, scale)
+  (text, plant.finish(:drain))
 }
 
 test "a random shift's report is the model's" (seed: u64, lead: Lead) {
@@ -221,4 +263,75 @@ test "a large number is printed as plain digits" {
   text = "lanes 1\n" + "call\n".repeat(1233) + "paint A due 0"
   lines = render(shadow.run(shift.parse(text), :new))
   expect lines.contains("A from lane 1, 1234 calls late") and lines.contains("by 1234 calls in all")
+}
+
+// The program's report and handover.
+fn run_from(from: Str, text: Str, lead: Lead, ending: Ending) -> (Text, Text) {
+  outcome = shadow.run(shift.parse(text, from.bytes), lead, ending)
+  (render(outcome), handover.render(u32(outcome.calls), outcome.buffer))
+}
+
+fn before_totals(report: Str) -> Text {
+  (story, totals) = report.cut_text("\n\nreleased: ")
+  if totals is none { "" } else { story + "\n" }
+}
+
+test "cutting a shift between events changes only the totals" (seed: u64, lead: Lead) {
+  (text, expected) = random_shift(seed, lead == :old, small)
+  lines = text.lines()
+  first_event = 1 + lines.count(line => line.starts_with("space "))
+  header = lines[..first_event].join("\n")
+
+  // Some shifts are cut before every event, and others only now and then.
+  var rng = random.new(~seed)
+  odds = [1, 5, 50][rng.below(3)]
+  var from = "calls 0\nend", piece = copy header, story = ""
+  for event in lines[first_event..] + [""] {
+    if rng.below(odds) == 0 {
+      (report, next) = run_from(from, piece, lead, :hand_over)
+      story.add(before_totals(report))
+      from = next
+      piece = copy header
+    }
+
+    piece.add("\n{event}")
+  }
+
+  expect story + before_totals(run_from(from, piece, lead, :drain).0) == before_totals(expected)
+}
+
+// Takes over another plant's cars, in any lanes that have room, and may leave some waiting. Those
+// that are still here lose the options that no rule names now.
+fn Plant.take_over(edit self, earlier: Plant, edit rng: random.Rng) {
+  @painted = earlier.painted
+  @holds = earlier.holds
+  (@gone, @gone_before) = (earlier.gone, earlier.gone.size)
+  (@call, @calls_before) = (earlier.call, earlier.call)
+  for found in earlier.unreleased() {
+    named = found.options.filter(option => @rules.any(rule => rule.option == option))
+    car = Car { ..found, options: named }
+    open = @lanes_where(lane => @lanes[lane].size < @capacities[lane])
+    if @queue.is_empty() and not open.is_empty() and rng.below(10) > 0 {
+      @lanes[open[rng.below(open.size)]].push(car)
+    } else {
+      @queue.push(car)
+    }
+  }
+}
+
+test "as lanes, rules and lead change, each report and handover is the model's" (seed: u64) {
+  var rng = random.new(seed)
+  var earlier = random_plant(edit rng, false, small)
+  for ending in [Ending.hand_over, :hand_over, :drain] {
+    lead = Lead.all[rng.below(2)]
+    var plant = random_plant(edit rng, lead == :old, small)
+    plant.take_over(earlier, edit rng)
+    from = plant.handover_text()
+    plant.fill()
+    text = random_events(edit plant, edit rng, small)
+    expected = plant.finish(ending)
+
+    expect run_from(from, text, lead, ending) == (expected, plant.handover_text())
+    earlier = plant
+  }
 }

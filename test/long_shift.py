@@ -1,7 +1,8 @@
 #!/usr/bin/env python3
 """Runs 20,000 bodies, some weeks of a plant's work, through the built program under each lead.
 
-It checks the printed sequence against the shift, and that the new choice is worth having.
+It checks the printed sequence against the shift, that the new choice is worth having, and that
+cutting the work into twenty shifts with handovers changes only the totals.
 """
 import os
 import random
@@ -31,11 +32,30 @@ for number in range(BODIES):
         lines.append("call")
 
 
-def breaches_and_lateness(lead):
+def report_before_totals(shift, *flags):
     report = subprocess.run(
-        [os.environ["PROGRAM"], "--lead", lead, "-"],
-        input="\n".join(lines), stdout=subprocess.PIPE, text=True, check=True,
+        [os.environ["PROGRAM"], *flags, "-"],
+        input="\n".join(shift), stdout=subprocess.PIPE, text=True, check=True,
     ).stdout
+    return report[: report.index("\nreleased: ")]
+
+
+def chained_reports(lead):
+    header, events = lines[: 1 + len(RULES)], lines[1 + len(RULES) :]
+    size = len(events) // 20 + 1
+    for at in range(0, len(events), size):
+        flags = ["--lead", lead]
+        if at > 0:
+            flags += ["--from", "buffer.hand"]
+        if at + size < len(events):
+            flags += ["--handover", "buffer.hand"]
+        yield report_before_totals(header + events[at : at + size], *flags)
+
+
+def breaches_and_lateness(lead):
+    report = report_before_totals(lines, "--lead", lead)
+    assert "".join(chained_reports(lead)) == report, "handovers change nothing"
+
     releases = re.findall(r"^call (\d+): (\S+) from lane", report, re.M)
     sequence = [name for _, name in releases]
     assert sorted(sequence) == sorted(options), "each body leaves exactly once"
