@@ -95,8 +95,16 @@ pub fn Buffer.waiting(self) -> [Body] { @painted[@entered..] }
 
 // The bodies that have yet to leave, in order of painting.
 pub fn Buffer.remaining(self) -> List<Standing> {
+  claim result.size == @painted.size - @released.size
+  claim every body in @painted[@entered..] { result.has(Standing { body, lane: none }) }
+  claim every at, lane in @lanes {
+    every body in lane.bodies { result.has(Standing { body, lane: at }) }
+  }
+
   var found = @waiting().map(body => Standing { body, lane: none })
   for at, lane in @lanes {
+    invariant found.size == @painted.size - @entered + @lanes[..at].sum(done => done.bodies.size)
+
     found.append(lane.bodies.map(body => Standing { body, lane: at }))
   }
 
@@ -190,6 +198,8 @@ pub fn Buffer.is_held_for(self, number: Size, part: Str) -> Bool {
 }
 
 pub fn Buffer.missing_parts(self, number: Size) -> List<Text> {
+  claim every part: Text { result.has(part) == @lacks(number, part) }
+
   if @missing.get(number) is some(parts) { parts.keys().sorted() } else { [] }
 }
 
@@ -258,6 +268,16 @@ pub proof fn sizes_tell_if_all_left(buffer: Buffer) {
         prove buffer.lanes.sum(other => copies(other.bodies, front.number)) >= 1
       }
     }
+  }
+}
+
+pub proof fn none_leaves_twice(buffer: Buffer, count: Size) {
+  require count <= buffer.released.size
+  claim every body in buffer.released[..count] {
+    copies(buffer.released[count..], body.number) == 0
+  } by {
+    prove copies(buffer.released, body.number) <= 1
+    prove copies(buffer.released[..count], body.number) >= 1
   }
 }
 

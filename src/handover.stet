@@ -14,7 +14,35 @@ pub fn render(calls: u32, buffer: Buffer) -> Text {
   handover_lines(calls, buffer).join("\n") + "\n"
 }
 
+spec fn shows_holds(lines: [Text], buffer: Buffer, body: Body) -> Bool {
+  every part: Text {
+    if buffer.lacks(body.number, part) { lines.has(hold_line(body, part)) }
+  }
+}
+
 pub fn handover_lines(calls: u32, buffer: Buffer) -> List<Text> {
+  // Every body is listed where it is, and those that left are in order.
+  claim result.size >= buffer.painted.size + 2 and result[0] == "calls {calls}"
+  claim every at, body in buffer.released { result[1 + at] == left_line(body) }
+  claim every at, lane in buffer.lanes {
+    every body in lane.bodies { result.has(body_line(Standing { body, lane: at })) }
+  }
+
+  claim every body in buffer.painted[buffer.entered..] {
+    result.has(body_line(Standing { body, lane: none }))
+  }
+
+  // The next shift is told of every part that's missing from a body that it could release.
+  claim every lane in buffer.lanes {
+    every body in lane.bodies { shows_holds(result, buffer, body) }
+  }
+
+  claim every body in buffer.painted[buffer.entered..] { shows_holds(result, buffer, body) }
+
+  // No earlier line could be cut down to look like the last.
+  claim result[result.size - 1] == "end"
+  claim every line in result[..result.size - 1] { not line.starts_with("end") }
+
   remaining = buffer.remaining()
   var lines: List<Text> = ["calls {calls}"]
   lines.append(buffer.released.map(body => left_line(body)))
@@ -38,6 +66,9 @@ fn body_line(standing: Standing) -> Text {
 fn hold_line(body: Body, part: Str) -> Text { "hold {body.name} {part}" }
 
 fn hold_lines(buffer: Buffer, bodies: [Body]) -> List<Text> {
+  claim every body in bodies { shows_holds(result, buffer, body) }
+  claim every line in result { not line.starts_with("end") }
+
   bodies.flat_map(body => buffer.missing_parts(body.number).map(part => hold_line(body, part)))
 }
 

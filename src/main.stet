@@ -35,6 +35,21 @@ fn main() -> u8 {
     }
   }
 
+  // Any other run that finishes is handed over, and nothing else changes a file.
+  claim after shadow.run(_, _, _) returned finished {
+    finished.ending == :drain or hand_over called
+  }
+
+  claim every hand_over(_, _) returned code { result == code }
+
+  claim before hand_over(given, _) {
+    last shadow.run(_, _, _) returned finished
+      and identical(given, finished)
+      and given.ending == :hand_over
+  }
+
+  claim never uses files except [files.read, hand_over]
+
   options = cli.read<Options>("lanes") catch e { return cli.report(e) }
   input = io.reader_or_stdin(options.file.path()).read_all() catch e {
     return io.report(2, "lanes: {e}")
@@ -70,6 +85,13 @@ data LostReport { cause: io.Error }
 
 // Prints the report, saves the handover and returns the exit code.
 fn hand_over(outcome: shadow.Outcome, file: cli.File) -> u8 {
+  // It succeeds only if the run's own calls and buffer were saved.
+  claim if result == 0 { save_after(_, _, _) returned _ }
+  claim before save_after(_, text, _) {
+    u32.of(outcome.calls) is some(count)
+      and text == handover.handover_lines(count, outcome.buffer).join("\n") + "\n"
+  }
+
   calls = u32.of(outcome.calls)
     else return io.report(2, "lanes: {file}: a handover's calls can't pass 4294967295")
 

@@ -58,6 +58,8 @@ pub fn report_lines(outcome: Outcome) -> List<Text> {
   }
 
   if outcome.ending == :drain { lines.append(stranded_lines(outcome.buffer)) }
+  prove adds_nothing(lines, deliveries)
+
   if not lines.is_empty() { lines.push("") }
   lines.append(total_lines(outcome, deliveries))
   lines

@@ -1,6 +1,6 @@
 // Runs a shift through both controllers. Nothing is proved about the old one, so each of its
 // answers is checked before the buffer acts on it.
-import ./buffer { Buffer, Release, all_leave_unless_held }
+import ./buffer { Buffer, Release, all_leave_unless_held, copies, none_leaves_twice }
 import ./controller { Controller, Controllers, Ratio, Slot, State }
 import ./policy { Score }
 import ./shift {
@@ -49,6 +49,7 @@ pub type Outcome {
 
   // What has been recorded is never changed.
   claim every method { (old @steps).is_prefix_of(@steps) }
+  claim every method { @left_before == old @left_before and @ending == old @ending }
 
 pub spec fn deliveries_in(steps: [Step]) -> [Delivery] {
   steps.filter_map(step => if step is :delivery(delivery) { some(delivery) } else { none })
@@ -128,6 +129,14 @@ pub fn run(shift: Shift, lead: Lead, ending: Ending = :drain) -> Outcome {
 
   claim if succeeds { delivers_only_whole_bodies(result.steps, shift) }
 
+  // What left in earlier shifts stays gone, and assembly never gets it again.
+  claim if succeeds { result.left_before == shift.start.buffer.released.size }
+  claim if succeeds {
+    every body in shift.start.buffer.released {
+      copies(result.buffer.released[result.left_before..], body.number) == 0
+    }
+  }
+
   // If every missing part has come by the end, assembly has had each of the shift's bodies once.
   claim if succeeds and ending == :drain and shift.capacities.size > 0 and leaves_no_hold(shift) {
     every body in shift.start.buffer.painted + bodies_in(shift.events) {
@@ -164,13 +173,14 @@ pub fn run(shift: Shift, lead: Lead, ending: Ending = :drain) -> Outcome {
     all_leave_unless_held(outcome.buffer)
   }
 
+  proof none_leaves_twice(outcome.buffer, outcome.left_before)
   outcome
 }
 
 fn Outcome.play(edit self, edit controller: Controller, shift: Shift, lead: Lead) {
   proved require follows(@buffer, shift, []) and @steps.is_empty() and @calls == shift.start.calls
   claim if succeeds {
-    @ending == old @ending and has_ended(self, shift) and follows(@buffer, shift, shift.events)
+    has_ended(self, shift) and follows(@buffer, shift, shift.events)
   }
 
   claim if succeeds {

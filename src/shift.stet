@@ -60,6 +60,19 @@ type Parser {
 pub fn parse(input: [u8], handed_over: [u8]? = none) -> Shift {
   claim if succeeds { result.capacities.size > 0 }
 
+  // The shift starts from just what was handed over, or else from nothing.
+  claim if succeeds and handed_over is some(given) {
+    last handover.parse(text, _, _) returned read
+      and text == given
+      and identical(result.start, read)
+  }
+
+  claim if succeeds and handed_over is none {
+    result.start.calls == 0
+      and result.start.buffer.painted.is_empty()
+      and every number: Size { result.start.buffer.has_all_parts(number) }
+  }
+
   lines = lines_of(input)
   first_event = lines.find_where(line => is_event(line)) else lines.size
   var parser = Parser {}
