@@ -78,6 +78,44 @@ pub data InvalidHandover { line_number: Size, problem: Problem }
 type Keyword = calls | left | body | hold | end
 
 type Parser { handover: Handover, numbers: Map<Text, Size> = Map(), latest: Keyword? = none }
+  claim every name, number in @numbers {
+    number < @handover.buffer.painted.size and @handover.buffer.painted[number].name == name
+  }
+  claim every body in @handover.buffer.painted { @numbers.get(body.name) == body.number }
+
+spec fn has_left_body(buffer: Buffer, name: Str) -> Bool {
+  any body in buffer.released { body.name == name }
+}
+
+spec fn has_body(buffer: Buffer, name: Str) -> Bool {
+  any body in buffer.painted { body.name == name }
+}
+
+spec fn has_hold(buffer: Buffer, name: Str, part: Str) -> Bool {
+  any body in buffer.painted { body.name == name and buffer.lacks(body.number, part) }
+}
+
+// Whether the buffer has the body or the hold that a line with these words tells of.
+spec fn is_taken_in(buffer: Buffer, words: [Str]) -> Bool {
+  match words {
+    ["left", name, ..] => has_left_body(buffer, name)
+    ["body", name, ..] => has_body(buffer, name) and not has_left_body(buffer, name)
+    ["hold", name, part] => has_hold(buffer, name, part)
+    else => true
+  }
+}
+
+// Bodies and holds may have been added, but none has gone, and no body has left or come back.
+spec fn keeps_all(before: Buffer, after: Buffer) -> Bool {
+  every name: Text {
+    (if has_body(before, name) {
+      has_body(after, name) and has_left_body(after, name) == has_left_body(before, name)
+    })
+      and every part: Text {
+        if has_hold(before, name, part) { has_hold(after, name, part) }
+      }
+  }
+}
 
 // Reads a handover into the lanes and rules of the shift that takes it over. Bodies are numbered as
 // they're listed, which keeps the order of age among those that have yet to leave.
@@ -86,9 +124,35 @@ pub fn parse(input: [u8], capacities: [Capacity], rules: [Rule]) -> Handover {
     result.buffer.capacities() == capacities and result.buffer.rules == rules
   }
 
+  // A file that was cut short before its `end` is refused.
+  claim if succeeds {
+    any line in lines_of(input) { words_of(line) returns words and words is ["end"] }
+  }
+
+  // No body or hold is dropped, and no body is there twice.
+  claim if succeeds {
+    every line in lines_of(input) {
+      words_of(line) returns words and is_taken_in(result.buffer, words)
+    }
+  }
+
+  claim if succeeds {
+    every body in result.buffer.painted {
+      every other in result.buffer.painted { body.name != other.name or body == other }
+    }
+  }
+
   var parser = Parser { handover: Handover.empty(capacities, rules) }
   lines = lines_of(input)
   for at, line in lines {
+    invariant if parser.latest == :end {
+      any done in lines[..at] { words_of(done) returns words and words is ["end"] }
+    }
+
+    invariant every done in lines[..at] {
+      words_of(done) returns words and is_taken_in(parser.handover.buffer, words)
+    }
+
     parser.add(words_of(line)) catch problem {
       fail InvalidHandover { line_number: at + 1, problem }
     }
@@ -107,6 +171,10 @@ fn Keyword.may_follow(self, previous: Keyword?) -> Bool {
 }
 
 fn Parser.add(edit self, words: [Str]) {
+  claim if succeeds and @latest == :end { old @latest == :end or words is ["end"] }
+  claim if succeeds { is_taken_in(@handover.buffer, words) }
+  claim if succeeds { keeps_all(old @handover.buffer, @handover.buffer) }
+
   first = words.first() else return
   keyword = Keyword.from_name(first) else fail Problem.unknown_entry
   if not keyword.may_follow(@latest) { fail Problem.misplaced_line }
@@ -127,20 +195,19 @@ fn Parser.add_calls(edit self, words: [Str]) {
   @handover.calls = parse_number(count) else fail Problem.bad_calls
 }
 
-fn Parser.add_name(edit self, name: Str) -> Size {
+fn Parser.new_number(self, name: Str) -> Size {
   if @numbers.has(name) { fail Problem.listed_twice }
-  number = @handover.buffer.painted.size
-  @numbers[name] = number
-  number
+  @handover.buffer.painted.size
 }
 
 fn Parser.add_left(edit self, words: [Str]) {
   name = words.first() else fail Problem.bad_left
-  number = @add_name(name)
+  number = @new_number(name)
 
   // The line gives no due call, and nothing asks for one once a body has left.
   options = words[1..].map(word => Text(word))
   @handover.buffer.remember(Body { number, name, due: 0, options })
+  @numbers[name] = number
 }
 
 fn Parser.add_body(edit self, words: [Str]) {
@@ -156,9 +223,10 @@ fn Parser.add_body(edit self, words: [Str]) {
 
 fn Parser.paint(edit self, name: Str, due_word: Str, option_words: [Str]) {
   due = parse_number(due_word) else fail Problem.bad_body
-  number = @add_name(name)
+  number = @new_number(name)
   options = parse_options(option_words, @handover.buffer.rules)
   @handover.buffer.paint(Body { number, name, due, options })
+  @numbers[name] = number
 }
 
 // Moves the body that was just painted into this lane.

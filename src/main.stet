@@ -112,6 +112,8 @@ fn hand_over(outcome: shadow.Outcome, file: cli.File) -> u8 {
 // Opens a new version of the file, calls `first`, and then puts that version in its place. If any
 // of this fails, the file is left as it was.
 fn save_after(file: cli.File, text: Str, first: fn() fails LostReport) {
+  claim if succeeds { io.save_with returned _ }
+
   var previous: List<u8>? = none, may_be_replaced = false
   io.save_with(file.path(), add => {
     previous = read_if_present(file)
