@@ -27,3 +27,14 @@ test "$status" = 2
 test ! -s report
 cmp before kept/buffer
 test "$(ls -A kept)" = buffer
+
+# Runs that hand over to one file at once leave the whole of one handover there.
+runs=
+for body in A B C D; do
+  printf 'lanes 1\npaint %s due 1\nhold %s seats\n' $body $body > $body.shift
+  "$PROGRAM" --handover kept/buffer $body.shift > $body.report &
+  runs="$runs $!"
+done
+for run in $runs; do wait "$run"; done
+body=$(sed -n 's/^body \(.\) .*/\1/p' kept/buffer)
+printf 'calls 0\nbody %s in 1 due 1\nhold %s seats\nend\n' "$body" "$body" | cmp - kept/buffer
