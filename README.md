@@ -18,7 +18,7 @@ A score uses the new policy's own weights, so it says why the two differ, and no
 
     tmp/main --lead old examples/short.shift
 
-It exits with 0 if every body was released, 1 if holds stranded some, 2 for a bad command line or shift, and 3 if the old controller's answer was refused. It exits with 101 if the C code crashes or returns a number that can't be a lane or a body, such as -2, or if the report can't be written. If the C code hangs, so does the command.
+It exits with 0 if every body was released or handed over, 1 if holds stranded some, 2 for a bad command line, shift or handover, or a handover that can't be written, and 3 if the old controller's answer was refused. It exits with 101 if the C code crashes or returns a number that can't be a lane or a body, such as -2, or if the report can't be written. If the C code hangs, so does the command.
 
 ## A shift
 A shift is a file, or `-` for standard input. The lanes come first, then the rules, and then the events in order. A word that starts with `#` begins a comment.
@@ -32,7 +32,45 @@ A shift is a file, or `-` for standard input. The lanes come first, then the rul
 | `supply A seats` | That part has come |
 | `call` | Assembly takes a body |
 
-After the last line, assembly goes on calling until no body can leave.
+After the last line, assembly goes on calling until no body can leave, unless the shift is handed over.
+
+## Handing over
+With `--handover FILE`, assembly stops at the shift's last line, and FILE gets the buffer as it stands. With `--from FILE`, a shift starts from there. Neither takes `-`. Here are two shifts in a chain:
+
+    tmp/main --handover buffer.hand examples/early.shift
+    tmp/main --from buffer.hand --handover buffer.hand examples/late.shift
+
+The first releases A, ends its totals with `handed over: 4`, and writes this:
+
+    calls 1
+    left A sunroof
+    body B in 2 due 4
+    body C in 1 due 2 sunroof
+    body D in 1 due 3
+    body E waiting due 5
+    hold A trim
+    hold B seats
+    hold E glass
+    end
+
+The second goes on from call 2, and remembers A's sunroof:
+
+    call 2: C from lane 1
+      breach: C breaks sunroof 1 in 3
+    too late: A left before its hold for mirror
+    call 3: B from lane 2
+
+Someone who has walked the lanes can write a handover too, with comments as in a shift. Its lines come in this order, and only the first and the last are required.
+
+| Line | Meaning |
+|-|-|
+| `calls 1` | The calls so far, with the empty ones, up to 4294967295. Due calls use the same count |
+| `left A sunroof` | Each body ever released, with its options, in order of release |
+| `body B in 2 due 4` | Each unreleased body, with its lane or `waiting` and its options, in order of painting. Waiting ones come last |
+| `hold B seats` | Each part that hasn't come |
+| `end` | Without this, the file is taken to be cut short, and is refused |
+
+A shift still gives its own lanes and rules. They may differ from the last shift's, so long as the unreleased bodies fit their lanes and a rule names each of their options. Every body in the handover counts as painted, and totals cover one run alone. A run that fails leaves FILE as it was.
 
 ## The two controllers
 **The old one** puts a body in the first lane with room that ends in the same options, or else in the shortest lane with room. Of the front bodies that aren't held, it releases the oldest that keeps every rule, or else the oldest.
@@ -43,19 +81,22 @@ After the last line, assembly goes on calling until no body can leave.
 - **Holds:** -5 if the lane has a held body, since the room that's made would trap a new body behind it.
 
 ## What's proved, checked and tested
-**Proved,** of the shift as it was read, and whatever the C code answers:
-- Each call is answered once and in order, from the lanes, rules, bodies and holds that the shift has given by then.
-- Only the front body of a lane leaves, and never while the shift says that it lacks a part.
-- No body is lost, altered or released twice, and no lane holds more than the shift's capacity for it.
-- A run that finishes has gone on until no body can leave or enter. If every missing part has come, each of the shift's bodies has then been released exactly once.
+**Proved,** of the shift and its handover as they were read, and whatever the C code answers:
+- Each call is answered once and in order, from the lanes, rules, bodies and holds that the handover and the shift have given by then.
+- Only the front body of a lane leaves, and never while the handover or the shift says that it lacks a part.
+- No body is lost, altered or released twice, and no lane holds more than the shift's capacity for it. A body that left in an earlier shift isn't released again.
+- A run that finishes without handing over has gone on until no body can leave or enter. If every missing part has come, each of the shift's bodies has then been released exactly once.
 - A call goes empty only when no body can leave, and no empty call is added to the shift's own.
 - A spacing rule is broken only when every available front body would break one. Every release is recorded, with exactly the rules that it broke.
 - No body that the new controller may take has more points than the one that it chooses.
 - A difference is recorded exactly when the two controllers choose different lanes. It has both bodies, and the new choice's points less the old one's, in the state before the release.
 - The report has a line for each release, breach and differing choice, and no other lines that begin as a breach or a difference does.
-- A run that finishes prints that report. It exits with 0 if every body was released, and with 1 if not.
+- A run that finishes without handing over prints that report. It exits with 0 if every body was released, and with 1 if not.
+- A run that hands over answers only the shift's own calls, and exits with 0 only if saving the file succeeded.
+- Its handover has the run's calls, a line for each body that left, in order, a line for each other body with its place, and a line for each part that an unreleased body lacks. Only its last line begins with `end`.
+- A handover is accepted only if it has an `end` line. The shift then starts with every hold that it lists, and with each body that it lists, once, as released or unreleased just as it says.
 
-The proofs stop at the parser, at the C code, at how points are worked out, and at the wording of each line. They don't show that a run finishes, since the C code may crash, hang or be refused for a fault.
+The proofs stop at the shift's parser, at splitting a file into lines and words, at the C code, at how points are worked out, and at the wording of each line. They don't show that a run finishes, since the C code may crash, hang or be refused for a fault.
 
 **Checked on every call,** since nothing is proved about the C code:
 - The old controller's lanes, holds and recent releases match the command's just before each choice. It's proved that this check is never skipped, and that it compares all three.
@@ -63,8 +104,11 @@ The proofs stop at the parser, at the C code, at how points are worked out, and 
 
 **Only tested:**
 - Reading the shift and `--lead`, the points and their ties, that a run finishes, and the report's wording, order, totals, empty calls, late holds and stranded bodies.
+- That cutting a shift and handing over changes only the totals. Random shifts are cut at some or all of their events, and one of 20,000 bodies is cut into twenty.
+- That a written handover reads back the same, the order of its `body` and `hold` lines, reading its calls, lanes, due calls and options, and its other refusals. Random chains of shifts, whose lanes, rules and lead change, are compared with the model.
+- Reading the two flags, and that the file is replaced whole or not at all, through kills, power cuts, a failing disk and a lost report.
 - The old controller's entries and choices, that it's given the right rules and options, and that realigning it works.
 - Whole reports are compared with a plain model's on random shifts, with up to 40 lanes and 12 rules. On one made-up shift of 20,000 bodies, the new choice has to have fewer breaches and less lateness than the old.
 - The C code's handling of memory. test/memory.sh makes random calls of the module and its glue under the address, leak and undefined-behavior sanitizers. It's skipped if the C compiler doesn't have them.
 
-Each call goes through every body in the lanes, and through the rules' windows for each lane. With 8 lanes of 8 and short windows, a million bodies take 10 to 20 seconds and 1.2 GB. With windows as long as the shift, 20,000 bodies take 30 seconds.
+Each call goes through every body in the lanes, and through the rules' windows for each lane. With 8 lanes of 8 and short windows, a million bodies take 10 to 20 seconds and 1.2 GB. With windows as long as the shift, 20,000 bodies take 30 seconds. A handover grows by a line for each release. With a million, it has 18 MB, and takes about a second to read and write.
