@@ -275,9 +275,6 @@ pub proof fn none_leaves_twice(buffer: Buffer, count: Size) {
   require count <= buffer.released.size
   claim every body in buffer.released[..count] {
     copies(buffer.released[count..], body.number) == 0
-  } by {
-    prove copies(buffer.released, body.number) <= 1
-    prove copies(buffer.released[..count], body.number) >= 1
   }
 }
 

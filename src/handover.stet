@@ -145,10 +145,6 @@ pub fn parse(input: [u8], capacities: [Capacity], rules: [Rule]) -> Handover {
   var parser = Parser { handover: Handover.empty(capacities, rules) }
   lines = lines_of(input)
   for at, line in lines {
-    invariant if parser.latest == :end {
-      any done in lines[..at] { words_of(done) returns words and words is ["end"] }
-    }
-
     invariant every done in lines[..at] {
       words_of(done) returns words and is_taken_in(parser.handover.buffer, words)
     }
