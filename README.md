@@ -106,7 +106,8 @@ The proofs stop at the shift's parser, at splitting a file into lines and words,
 - Reading the shift and `--lead`, the points and their ties, that a run finishes, and the report's wording, order, totals, empty calls, late holds and stranded bodies.
 - That cutting a shift and handing over changes only the totals. Random shifts are cut at some or all of their events, and one of 20,000 bodies is cut into twenty.
 - That a written handover reads back the same, the order of its `body` and `hold` lines, reading its calls, lanes, due calls and options, and its other refusals. Random chains of shifts, whose lanes, rules and lead change, are compared with the model.
-- Reading the two flags, and that the file is replaced whole or not at all, through kills, power cuts, a failing disk and a lost report.
+- Reading the two flags, getting the handover's text to and from their files, and printing the report of a run that hands over.
+- That the file is replaced whole or not at all, through kills, power cuts, a failing disk and a lost report.
 - The old controller's entries and choices, that it's given the right rules and options, and that realigning it works.
 - Whole reports are compared with a plain model's on random shifts, with up to 40 lanes and 12 rules. On one made-up shift of 20,000 bodies, the new choice has to have fewer breaches and less lateness than the old.
 - The C code's handling of memory. test/memory.sh makes random calls of the module and its glue under the address, leak and undefined-behavior sanitizers. It's skipped if the C compiler doesn't have them.
