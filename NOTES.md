@@ -1,8 +1,9 @@
 # Notes
 
 ## Open questions
-- **Should `--handover` refuse to replace the shift's own file?** It doesn't. FILE gets the handover, whatever it held.
-- **Should runs that share a handover file take turns?** They don't. Two at once can start from the same handover, and the last to finish replaces the other's.
+- **Should a rush outrank a spacing rule?** It doesn't, though the ticket says "at every call". Rules 2, 4 and 6 come first, so a rushed body's lane is passed over while its front is held or would make a needless breach. The next rush then decides, or else the points, which don't try to clear the way.
+- **Is `rush BODY` the right line for a handover?** The ticket gives none, but rule 9 needs rushes to be handed over. They come after the holds, in the order of rushing.
+- **Should a rush count while a hold keeps its body?** It does. The free bodies ahead of the hold still go first, even if the part never comes.
 
 ## Rules that must always hold
 1. Only the front body of a lane leaves.
@@ -11,16 +12,21 @@
 4. A spacing rule is broken only when every available front body would break one.
 5. Every breach is recorded, and nothing else is recorded as one.
 6. Assembly never goes without a body while one could leave.
-7. Both controllers make each choice from the same state, and every choice that differs is scored.
+7. Both controllers make each choice from the same lanes, holds and recent releases, and every choice that differs is scored.
 8. No lane holds more bodies than the capacity that the shift gave it.
 9. Cutting a shift between any two events, and handing over with the same lanes, rules and lead, changes no release, empty call, breach, difference or score.
 10. Across handovers, no body is lost, released twice, or released while it lacks a part.
 11. A handover that's cut short before its `end` is never accepted.
 12. A run that fails leaves the `--handover` file as it was.
+13. A release is marked as rushed exactly when its body was rushed before it left.
+14. Rushes change nothing in a run that has none, of its own or handed over.
 
 ## Other rules
 - When the two choices differ, the new one is released and the old controller is realigned to it. `--lead old` does the reverse.
 - The weights are those in README.md, even where they accept more lateness for fewer breaches.
+- Of the lanes that rules 2 and 4 allow, the new controller chooses the one with the body that was rushed first, whatever the points. A waiting body's rush counts once it's in a lane, but ranks from its first `rush` line.
+- A rush earns no points, and changes neither lane entry nor the old controller's choice.
+- Each rush on a body that has already left is reported as too late, even if it was rushed before. It isn't an error.
 - A spacing rule counts released bodies, so an empty call never excuses two sunroofs in a row.
 - A hold that's never cleared keeps its body, and those behind it. They're reported as stranded, or handed over.
 - Lane entry ignores holds. A body can be put behind a held one while another lane is empty.
@@ -32,12 +38,15 @@
 - A body that's missing several parts is held until the last one comes. It may be held while it waits for a lane, and still enters one.
 - Waiting bodies enter in the order of painting, as soon as there's room.
 - A hold on a body that has already left is reported as too late. It isn't an error, since a recorded shift had another order of release.
-- A shift is refused, at its first bad line and with no report, for an option that no rule names, a repeated body, rule or hold, a hold on an unpainted body, a supply with no hold, or a control character in a word.
+- A shift is refused, at its first bad line and with no report, for an option that no rule names, a repeated body, rule or hold, a hold or a rush on an unpainted body, a supply with no hold, or a control character in a word.
 - A line ends with LF or CR LF. Any other line break inside one, such as a bare CR, is refused, even in a comment.
 - A shift's numbers go up to 4294967295. A capacity is at least 1, and a rule's limit is at least 1 and less than its window.
 - A fault of the old controller stops the run, with no report.
-- A handover's holds may be read in any order, and its `calls` needn't match its `left` lines. Whoever deletes a `left` line has to delete that body's holds too.
+- A handover's holds may be read in any order, and its `calls` needn't match its `left` lines. Whoever deletes a `left` line has to delete that body's other lines too.
 - A handed-over hold counts as given, so a shift that repeats it is refused.
+- Only the rushes of unreleased bodies are handed over, and they rank before the next shift's. In a handover, a repeated rush or one on a `left` body changes nothing, and one on an unlisted body is refused.
+- `--handover` replaces its file whatever that held, even if it's the shift's own file.
+- Runs that share a handover file don't take turns. Two at once can start from the same handover, and the last to finish replaces the other's.
 - If both files are bad, the first fault is named in this order: the shift's lanes and rules, the handover, the shift's events. A missing `end` is blamed on the line where the file ends.
 - The `--handover` file is replaced only after the report has been written. One that can't be opened gives no report, but a disk that fails later gives exit code 2 after the report.
 - If the disk fails after that file has been replaced, the old one is put back, so it has to be readable too. If that fails as well, the command says so.
