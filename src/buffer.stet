@@ -10,7 +10,7 @@ pub type Capacity = u32 where it >= 1
 // The front body is the first.
 pub data Lane { capacity: Capacity, bodies: List<Body> }
 
-pub data Release { lane: Size, body: Body, breaches: List<Rule> }
+pub data Release { lane: Size, body: Body, breaches: List<Rule>, is_rushed: Bool }
 
 // A body that has yet to leave. It has no lane while it waits for one.
 pub data Standing { body: Body, lane: Size? }
@@ -22,6 +22,8 @@ pub type Buffer {
   pub readonly entered: Size = 0,  // The painted bodies after this many still wait for a lane.
   pub readonly released: List<Body> = [],
   missing: Map<Size, Set<Text>> = Map(),  // The parts that each body lacks, by its number.
+  pub readonly rushes: List<Size> = [],   // The body that each rush named, in order.
+  rush_ranks: Map<Size, Size> = Map(),    // Where each of those bodies first comes in `rushes`.
 }
   claim @entered <= @painted.size
   claim every number, body in @painted { body.number == number }
@@ -203,6 +205,14 @@ pub fn Buffer.missing_parts(self, number: Size) -> List<Text> {
   if @missing.get(number) is some(parts) { parts.keys().sorted() } else { [] }
 }
 
+pub fn Buffer.rush(edit self, number: Size) {
+  if not @rush_ranks.has(number) { @rush_ranks[number] = @rushes.size }
+  @rushes.push(number)
+}
+
+// A body that was rushed earlier has a lower rank. It's none if the body was never rushed.
+pub fn Buffer.rush_rank(self, number: Size) -> Size? { @rush_ranks.get(number) }
+
 // Whether this lane has a front body, and that body lacks no part.
 pub spec fn Buffer.can_leave(self, lane: Int) -> Bool {
   0 <= lane < @lanes.size
@@ -312,5 +322,6 @@ pub fn Buffer.release(edit self, lane: Size) -> Release {
   breaches = @breaches(lane)
   body = @lanes[lane].bodies.remove(0)
   @released.push(body)
-  Release { lane, body, breaches }
+  is_rushed = @rush_ranks.has(body.number)
+  Release { lane, body, breaches, is_rushed }
 }

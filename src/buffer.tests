@@ -35,3 +35,9 @@ test "rules are broken when the only clean bodies are held or not at a front" {
   expect buffer.candidates() == [0, 2]
   expect buffer.release(0).breaches == [sunroofs, towbars]
 }
+
+test "only the rushed body's own release is marked" {
+  var buffer = buffer_of(["a b c"])
+  buffer.rush(1)
+  expect [0, 0, 0].map(lane => buffer.release(lane).is_rushed) == [false, true, false]
+}

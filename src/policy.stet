@@ -60,7 +60,14 @@ pub fn score(buffer: Buffer, lane: Size, call: Size) -> Score {
   }
 }
 
-// The allowed lane with the best score. In a tie, the body that was painted first goes.
+// The rank of the lane's earliest rush. A lane that has none comes after all those that do.
+fn rush_rank(buffer: Buffer, lane: Size) -> Size {
+  ranks = buffer.lanes[lane].bodies.filter_map(body => buffer.rush_rank(body.number))
+  ranks.min() else buffer.rushes.size
+}
+
+// The allowed lane with the earliest rush, or else with the best score. In a tie, the body that was
+// painted first goes.
 pub fn choose(buffer: Buffer, call: Size) -> Size? {
   claim if result is some(lane) { buffer.may_release(lane) }
   claim (result is none) == buffer.none_can_leave()
@@ -73,6 +80,7 @@ pub fn choose(buffer: Buffer, call: Size) -> Size? {
   }
 
   buffer.candidates().min_by(lane => {
-    (-score(buffer, lane, call).total(), buffer.lanes[lane].bodies[0].number)
+    points = score(buffer, lane, call).total()
+    (rush_rank(buffer, lane), -points, buffer.lanes[lane].bodies[0].number)
   })
 }

@@ -1,8 +1,13 @@
 import ./helpers { buffer_of }
 
-// The order in which the policy empties these lanes, as far as it can.
-fn order(lanes: [Str]) -> Text {
+// The order in which the policy empties these lanes, as far as it can, after the bodies that are
+// named in `rushed` have been rushed in turn.
+fn order(lanes: [Str], rushed: Str = "") -> Text {
   var buffer = buffer_of(lanes)
+  for name in rushed.words() {
+    buffer.rush(buffer.painted.find_where(body => body.name == name) else panic("no such body"))
+  }
+
   while choose(buffer, buffer.released.size + 1) is some(lane) { _ = buffer.release(lane) }
   buffer.released.map(body => body.name).join(" ")
 }
@@ -45,4 +50,34 @@ test "a score has a part for each concern" {
   var buffer = buffer_of(["aS", "bST:7 c:5 dH:1"])
   _ = buffer.release(0)
   expect score(buffer, 1, 6) == Score { spacing: 10 - 30, lateness: 2, holds: -5 }
+}
+
+test "a rushed body's lane goes until it has left, whatever the points" {
+  expect order(["a:0", "b:4294967295 c:4294967295 d"], "c") == "b c a d"
+}
+
+test "the body that was rushed first decides, and a second rush changes nothing" {
+  expect order(["a:1", "b:2", "c d e"], each("e b a", "e b a b e", "d e b a")) == "c d e b a"
+  expect order(["a:1", "b:2", "c d e"], "d b e") == "c d b e a"
+}
+
+test "a rush doesn't move a held body, and the next rush or the points then decide" {
+  expect order(["a:1", "b", "cH d"], "{each("cH", "d")} b") == "b a"
+  expect order(["a", "b:1", "cH d"], each("cH", "d")) == "b a"
+}
+
+test "the free bodies ahead of a held and rushed one still go first" {
+  expect order(["a:1", "b cH"], "cH") == "b a"
+}
+
+test "a rush waits for a spacing rule, unless every front would break one" {
+  expect order(["aS bS c", "d:1 e:1 f:1", "g"], "c g") == "aS g d bS c e f"
+  expect order(["aS bS", "cS:1"], "bS") == "aS bS cS"
+}
+
+test "a rush earns no points" {
+  var buffer = buffer_of(["a:3 b:9"])
+  before = score(buffer, 0, 1)
+  buffer.rush(each(0, 1))
+  expect score(buffer, 0, 1) == before
 }
