@@ -49,6 +49,7 @@ pub fn handover_lines(calls: u32, buffer: Buffer) -> List<Text> {
   lines.append(remaining.map(standing => body_line(standing)))
   lines.append(hold_lines(buffer, buffer.released))
   lines.append(hold_lines(buffer, remaining.map(standing => standing.body)))
+  lines.append(rush_lines(buffer, remaining.map(standing => standing.body)))
   lines.push("end")
   lines
 }
@@ -72,10 +73,19 @@ fn hold_lines(buffer: Buffer, bodies: [Body]) -> List<Text> {
   bodies.flat_map(body => buffer.missing_parts(body.number).map(part => hold_line(body, part)))
 }
 
+fn rush_line(body: Body) -> Text { "rush {body.name}" }
+
+// The order of these lines tells the next shift which body was rushed first.
+fn rush_lines(buffer: Buffer, bodies: [Body]) -> List<Text> {
+  var rushed = bodies.filter(body => buffer.rush_rank(body.number) is not none)
+  rushed.sort_by_int(body => buffer.rush_rank(body.number) else panic("it was rushed"))
+  rushed.map(body => rush_line(body))
+}
+
 pub data InvalidHandover { line_number: Size, problem: Problem }
 
 // The kinds of line, in the order that they have to come.
-type Keyword = calls | left | body | hold | end
+type Keyword = calls | left | body | hold | rush | end
 
 type Parser { handover: Handover, numbers: Map<Text, Size> = Map(), latest: Keyword? = none }
   claim every name, number in @numbers {
@@ -182,6 +192,7 @@ fn Parser.add(edit self, words: [Str]) {
     :left => @add_left(rest)
     :body => @add_body(rest)
     :hold => @add_hold(rest)
+    :rush => @add_rush(rest)
     :end => if not rest.is_empty() { fail Problem.bad_end }
   }
 }
@@ -242,4 +253,10 @@ fn Parser.add_hold(edit self, words: [Str]) {
   number = @numbers.get(name) else fail Problem.unlisted_body
   if @handover.buffer.is_held_for(number, part) { fail Problem.repeated_hold }
   @handover.buffer.hold(number, part)
+}
+
+fn Parser.add_rush(edit self, words: [Str]) {
+  [name] = words else fail Problem.bad_rush
+  number = @numbers.get(name) else fail Problem.unlisted_body
+  @handover.buffer.rush(number)
 }

@@ -12,6 +12,9 @@ const sample = """
   hold A glass
   hold A seats
   hold F end
+  rush F
+  rush end
+  rush A
   end
 
   """
@@ -30,6 +33,7 @@ test "every kind of line is read, with comments and however the file's lines end
   expect buffer.waiting() == [Body { number: 5, name: "F", due: 7, options: ["sunroof"] }]
   expect buffer.painted.map(body => buffer.missing_parts(body.number).join(" "))
     == ["", "trim", "glass seats", "", "", "end"]
+  expect buffer.rushes == [5, 3, 2]
 }
 
 // The line that's refused, and why. A semicolon stands for a line's end.
@@ -55,6 +59,11 @@ test refusal {
   "calls 0;body A in waiting due 1;end"     => "2 bad_body"
   "calls 0;body A waiting due 4294967296;end" => "2 bad_body"
   "calls 0;left A;hold A x y;end"           => "3 bad_listed_hold"
+  "calls 0;body A in 1 due 1;rush;end"      => "3 bad_rush"
+  "calls 0;body A in 1 due 1;rush A A;end"  => "3 bad_rush"
+  "calls 0;body A in 1 due 1;rush B;end"    => "3 unlisted_body"
+  "calls 0;body A in 1 due 1;rush A;hold A x;end" => "4 misplaced_line"
+  "calls 0;body A in 1 due 1;end;rush A"    => "4 misplaced_line"
   "end"                                     => "1 misplaced_line"
   "left A;calls 1;end"                      => "1 misplaced_line"
   "calls 0;calls 0;end"                     => "2 misplaced_line"
@@ -82,7 +91,7 @@ test "a handover that's cut at any byte before the last of its `end` is refused"
 test "a damaged handover is read or refused, and never panics" (position: u16, byte: u8) {
   var input = copy sample.bytes
   input[Int(position) % sample.size] = byte
-  _ = read(input) catch e { expect 1 <= e.line_number <= 14 }
+  _ = read(input) catch e { expect 1 <= e.line_number <= 17 }
 }
 
 test "a handover is written as it was read" {
@@ -113,4 +122,10 @@ test "bodies are written in order of release, then of painting, and their holds 
     end
 
     """
+}
+
+test "a rush is handed on once, in its first place, and only until its body has left" {
+  bodies = "calls 1\nleft A\nbody B in 1 due 1\nbody C waiting due 1\n"
+  handover = read(bodies + "rush C\nrush A\nrush B\nrush C\nend\n")
+  expect render(handover.calls, handover.buffer) == bodies + "rush C\nrush B\nend\n"
 }

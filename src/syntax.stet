@@ -9,6 +9,7 @@ pub table Problem | message: LogLine {
   bad_space       | "expected `space OPTION LIMIT in WINDOW`, with 1 <= LIMIT < WINDOW <= 4294967295"
   bad_paint       | "expected `paint BODY due CALL OPTION...`, with CALL from 0 to 4294967295"
   bad_hold        | "expected `hold BODY PART` or `supply BODY PART`"
+  bad_rush        | "expected `rush BODY`"
   bad_call        | "expected nothing after `call`"
   no_lanes        | "the shift has to begin with its lanes"
   repeated_lanes  | "the lanes were already given"
@@ -21,8 +22,8 @@ pub table Problem | message: LogLine {
   unknown_hold    | "this body isn't held for this part"
 
   // Only a handover can have the rest.
-  unknown_entry   | "expected calls, left, body, hold or end"
-  misplaced_line  | "expected one `calls` line, then any `left`, `body` and `hold`, then one `end`"
+  unknown_entry   | "expected calls, left, body, hold, rush or end"
+  misplaced_line  | "expected one `calls` line, any `left`, `body`, `hold` and `rush`, then one `end`"
   no_end          | "the handover has no `end`, so it may have been cut short"
   bad_calls       | "expected `calls COUNT`, with COUNT from 0 to 4294967295"
   bad_left        | "expected `left BODY OPTION...`"
