@@ -324,3 +324,201 @@ test "wherever the disk fails, the handover changes just if the run succeeds" wi
     expect result.exit_code == if scenarios.read_file(name) == before { 2 } else { 0 }
   })
 }
+
+test "a rushed body's lane goes first, though the score is negative" with scenarios {
+  input = "lanes 2 2\npaint A due 1\npaint B due 2\npaint C due 3\npaint D due 4\nrush D\n"
+  with_tool(() => {
+    expect run_command("-", input: input) == CommandResult {
+      stdout: """
+        call 1: C from lane 2
+          differs: new C, old A, score -2 (spacing 0, lateness -2, holds 0)
+        call 2: D from lane 2, rushed
+          differs: new D, old A, score -3 (spacing 0, lateness -3, holds 0)
+        call 3: A from lane 1, 2 calls late
+        call 4: B from lane 1, 2 calls late
+
+        released: 4 of 4
+        empty calls: 0
+        breaches: 0
+        late bodies: 2, by 4 calls in all
+        differing choices: 2, scoring -5 in all
+
+        """,
+    }
+  })
+}
+
+test "when the old controller leads, a rush only changes the new choice and the mark"
+    with scenarios {
+  input = "lanes 2 2\npaint A due 1\npaint B due 2\npaint C due 3\npaint D due 4\nrush D\n"
+  with_tool(() => {
+    expect run_command("--lead old -", input: input) == CommandResult {
+      stdout: """
+        call 1: A from lane 1
+          differs: new C, old A, score -2 (spacing 0, lateness -2, holds 0)
+        call 2: B from lane 1
+          differs: new C, old B, score -1 (spacing 0, lateness -1, holds 0)
+        call 3: C from lane 2
+        call 4: D from lane 2, rushed
+
+        released: 4 of 4
+        empty calls: 0
+        breaches: 0
+        late bodies: 0, by 0 calls in all
+        differing choices: 2, scoring -3 in all
+
+        """,
+    }
+  })
+}
+
+test "the body that was rushed first decides" with scenarios {
+  input = """
+    lanes 1 1 1 1
+    paint A due 5
+    paint B due 6
+    paint C due 7
+    paint D due 8
+    rush D
+    call
+    rush C
+    rush B
+    rush C
+    call
+
+    """
+
+  with_tool(() => {
+    expect run_command("-", input: input) == CommandResult {
+      stdout: """
+        call 1: D from lane 4, rushed
+          differs: new D, old A, score -3 (spacing 0, lateness -3, holds 0)
+        call 2: C from lane 3, rushed
+          differs: new C, old A, score -2 (spacing 0, lateness -2, holds 0)
+        call 3: B from lane 2, rushed
+          differs: new B, old A, score -1 (spacing 0, lateness -1, holds 0)
+        call 4: A from lane 1
+
+        released: 4 of 4
+        empty calls: 0
+        breaches: 0
+        late bodies: 0, by 0 calls in all
+        differing choices: 3, scoring -6 in all
+
+        """,
+    }
+  })
+}
+
+test "a waiting body's rush counts once it's in a lane" with scenarios {
+  input = """
+    lanes 1 1 1
+    paint A due 4
+    paint B due 5
+    paint C due 6
+    paint D due 7
+    paint E due 8
+    rush E
+    rush C
+    rush B
+    call
+    call
+
+    """
+
+  with_tool(() => {
+    expect run_command("-", input: input) == CommandResult {
+      stdout: """
+        call 1: C from lane 3, rushed
+          differs: new C, old A, score -2 (spacing 0, lateness -2, holds 0)
+        call 2: B from lane 2, rushed
+          differs: new B, old A, score -1 (spacing 0, lateness -1, holds 0)
+        call 3: E from lane 2, rushed
+          differs: new E, old A, score -4 (spacing 0, lateness -4, holds 0)
+        call 4: A from lane 1
+        call 5: D from lane 3
+
+        released: 5 of 5
+        empty calls: 0
+        breaches: 0
+        late bodies: 0, by 0 calls in all
+        differing choices: 3, scoring -7 in all
+
+        """,
+    }
+  })
+}
+
+test "a rush is marked after any lateness, and each one that's too late is reported"
+    with scenarios {
+  input = """
+    lanes 2 2
+    space sunroof 1 in 3
+    paint A due 2 sunroof
+    paint B due 0
+    paint C due 9
+    rush B # for the show
+    call
+    rush B
+    call
+    rush A
+
+    """
+
+  with_tool(() => {
+    expect run_command("-", input: input) == CommandResult {
+      stdout: """
+        call 1: B from lane 2, 1 call late, rushed
+          differs: new B, old A, score -8 (spacing -10, lateness +2, holds 0)
+        too late: B left before its rush
+        call 2: A from lane 1
+        too late: A left before its rush
+        call 3: C from lane 2
+
+        released: 3 of 3
+        empty calls: 0
+        breaches: 0
+        late bodies: 1, by 1 call in all
+        differing choices: 1, scoring -8 in all
+
+        """,
+    }
+  })
+}
+
+test "a shift can rush the bodies that were handed over" with scenarios {
+  input = "lanes 2 2\nrush P\nrush T\ncall\n"
+  walked = "calls 10\nleft P\nbody R in 1 due 11\nbody S in 2 due 12\nbody T in 2 due 11\nend\n"
+  with_tool(() => {
+    scenarios.write_file("walked.hand", walked)
+    expect run_command("--from walked.hand -", input: input) == CommandResult {
+      stdout: """
+        too late: P left before its rush
+        call 11: S from lane 2
+          differs: new S, old R, score +1 (spacing 0, lateness +1, holds 0)
+        call 12: T from lane 2, 1 call late, rushed
+          differs: new T, old R, score 0 (spacing 0, lateness 0, holds 0)
+        call 13: R from lane 1, 2 calls late
+
+        released: 3 of 3
+        empty calls: 0
+        breaches: 0
+        late bodies: 2, by 3 calls in all
+        differing choices: 2, scoring +1 in all
+
+        """,
+    }
+  })
+}
+
+test "a rush needs the name of one painted body" with scenarios {
+  (input, message) = each(
+    ("lanes 2\npaint A due 1\nrush B\npaint B due 2\n", "line 3: this body hasn't been painted"),
+    ("lanes 2\npaint A due 1\npaint B due 2\nrush A B\n", "line 4: expected `rush BODY`"),
+  )
+
+  with_tool(() => {
+    expect run_command("-", input: input)
+      == CommandResult { exit_code: 2, stderr: "lanes: {message}\n" }
+  })
+}

@@ -54,6 +54,10 @@ pub fn report_lines(outcome: Outcome) -> List<Text> {
         name = outcome.buffer.painted[hold.body].name
         lines.push("too late: {name} left before its hold for {hold.part}")
       }
+      :late_rush(number) => {
+        name = outcome.buffer.painted[number].name
+        lines.push("too late: {name} left before its rush")
+      }
     }
   }
 
@@ -99,7 +103,8 @@ fn release_line(delivery: Delivery) -> Text {
   release = delivery.release
   late = calls_late(delivery)
   remark = if late > 0 { ", {count_of_calls(late)} late" } else { "" }
-  "call {delivery.call}: {release.body.name} from lane {release.lane + 1}{remark}"
+  mark = if release.is_rushed { ", rushed" } else { "" }
+  "call {delivery.call}: {release.body.name} from lane {release.lane + 1}{remark}{mark}"
 }
 
 fn breach_line(body: Body, rule: Rule) -> Text {

@@ -25,6 +25,7 @@ pub type Step =
   | delivery(Delivery)
   | empty_call(Size)
   | late_hold(Hold)  // The body had already left.
+  | late_rush(Size)  // So had the body with this number.
 
 // The report is printed from the steps, so they have to tell what the buffer did.
 pub type Outcome {
@@ -86,7 +87,7 @@ pub spec fn answers_each_call(steps: [Step], handed_over: Int, calls: Int) -> Bo
     :delivery(delivery) =>
       delivery.call == calls and answers_each_call(earlier, handed_over, calls - 1)
     :empty_call(call) => call == calls and answers_each_call(earlier, handed_over, calls - 1)
-    :late_hold(_) => answers_each_call(earlier, handed_over, calls)
+    :late_hold(_) | :late_rush(_) => answers_each_call(earlier, handed_over, calls)
   }
 }
 
@@ -223,6 +224,10 @@ fn Outcome.play(edit self, edit controller: Controller, shift: Shift, lead: Lead
       :supply(hold) => {
         @buffer.supply(hold.body, hold.part)
         share_hold(@buffer, edit controller, hold.body)
+      }
+      :rush(number) => {
+        if @buffer.has_left(number) { @steps.push(:late_rush(number)) }
+        @buffer.rush(number)
       }
       :call => {
         proof call_follows_its_past(shift.events, at)
@@ -377,7 +382,7 @@ spec fn records_call(
       and delivery.release.body == buffer.lanes[delivery.release.lane].bodies[0]
       and is_scored(delivery.difference, buffer, call, new_lane, old_lane)
     :empty_call(number) => number == call and new_answer is none and old_answer is none
-    :late_hold(_) => false
+    :late_hold(_) | :late_rush(_) => false
   }
 }
 

@@ -17,17 +17,17 @@ fn story(text: Str, from: Str = "calls 0;end") -> Text {
       delivery.release.body.name
     }
     :empty_call(_) => "empty"
-    :late_hold(_) => "late"
+    :late_hold(_) | :late_rush(_) => "late"
   })
 
   words.join(" ")
 }
 
-const rush = "lanes 1 1;paint A due 9;paint B due 1"
+const disagreement = "lanes 1 1;paint A due 9;paint B due 1"
 
 test "a differing choice is scored, and the body that was passed over still leaves" {
-  expect story(rush) == "B/A A"
-  expect play(rush).steps[0] is :delivery(delivery)
+  expect story(disagreement) == "B/A A"
+  expect play(disagreement).steps[0] is :delivery(delivery)
     and delivery.difference?.gain == Score { spacing: 0, lateness: 8, holds: 0 }
 }
 
@@ -74,7 +74,7 @@ test "a hold that's never cleared keeps its body, and those behind it" {
 test "a lane that's full, absent or withheld is refused" {
   Controllers.enter.answer_next(some(0))
   Controllers.enter.answer_next(each(some(0), some(2), none))
-  expect play(rush) fails ControllerFault { calls: 0, fault: :bad_entry }
+  expect play(disagreement) fails ControllerFault { calls: 0, fault: :bad_entry }
 }
 
 test "a release from a lane that's held, empty or absent is refused, and so is none" {
@@ -93,13 +93,13 @@ test "a release from an empty buffer is refused" {
 test "a realignment that's refused, or only said to be done, stops the run" {
   (answer, fault) = each((false, Fault.not_realigned), (true, Fault.out_of_step))
   Controllers.overrule.answer_next(answer)
-  expect play(rush) fails ControllerFault { calls: 1, fault: found } and found == fault
+  expect play(disagreement) fails ControllerFault { calls: 1, fault: found } and found == fault
 }
 
 test "a hold that's refused, or only said to be set, stops the run" {
   (answer, fault) = each((false, Fault.lost_body), (true, Fault.out_of_step))
   Controllers.set_held.answer_next(answer)
-  expect play(rush + ";hold A seats") fails ControllerFault { calls: 0, fault: found }
+  expect play(disagreement + ";hold A seats") fails ControllerFault { calls: 0, fault: found }
     and found == fault
 }
 

@@ -7,9 +7,10 @@ import ./syntax { Problem, lines_of, parse_number, parse_options, words_of }
 // A part that's missing from the body with this number.
 pub data Hold { body: Size, part: Text }
 
-pub type Event = paint(Body) | hold(Hold) | supply(Hold) | call
+pub type Event = paint(Body) | hold(Hold) | supply(Hold) | rush(Size) | call
 
-// Only `parse` makes one, so its bodies are numbered in order and its holds name painted bodies.
+// Only `parse` makes one, so its bodies are numbered in order, and its holds and rushes name
+// painted bodies.
 pub type Shift {
   pub readonly capacities: List<Capacity>,
   pub readonly rules: List<Rule>,
@@ -96,7 +97,7 @@ pub fn parse(input: [u8], handed_over: [u8]? = none) -> Shift {
 
 fn is_event(line: [u8]) -> Bool {
   words = words_of(line) catch _ { return false }  // It's refused when its turn comes.
-  words is ["paint" | "hold" | "supply" | "call", ..]
+  words is ["paint" | "hold" | "supply" | "rush" | "call", ..]
 }
 
 fn Parser.take_over(edit self, buffer: Buffer) {
@@ -124,6 +125,7 @@ fn Parser.add(edit self, words: [Str]) {
     "paint" => @add_paint(rest)
     "hold" => @add_hold(rest)
     "supply" => @add_supply(rest)
+    "rush" => @add_rush(rest)
     "call" => if rest.is_empty() { @events.push(:call) } else { fail Problem.bad_call }
     else => fail Problem.unknown_line
   }
@@ -179,4 +181,10 @@ fn Parser.add_supply(edit self, words: [Str]) {
   if not @holds.has(hold) { fail Problem.unknown_hold }
   @holds.swap_remove(hold)
   @events.push(:supply(hold))
+}
+
+fn Parser.add_rush(edit self, words: [Str]) {
+  [name] = words else fail Problem.bad_rush
+  number = @numbers.get(name) else fail Problem.unknown_body
+  @events.push(:rush(number))
 }

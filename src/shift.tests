@@ -8,6 +8,7 @@ const sample = """
   hold B seats
   call
   supply B seats
+  rush B
   """
 
 test "every kind of line is read, however the file's lines end" {
@@ -22,6 +23,7 @@ test "every kind of line is read, however the file's lines end" {
     :hold(seats),
     :call,
     :supply(seats),
+    :rush(1),
   ]
 }
 
@@ -90,13 +92,18 @@ test refusal {
   "lanes 1;paint A due 1;hold A x;hold A x"  => "4 repeated_hold"
   "lanes 1;paint A due 1;hold A x;supply A y" => "4 unknown_hold"
   "lanes 1;paint A due 1;hold A x;supply A x;hold A x" => "accepted"
+  "rush A;lanes 1"                           => "1 no_lanes"
+  "lanes 1;rush A;paint A due 1"             => "2 unknown_body"
+  "lanes 1;paint A due 1;rush"               => "3 bad_rush"
+  "lanes 1;paint A due 1;rush A A"           => "3 bad_rush"
+  "lanes 1;paint A due 1;rush A;rush A"      => "accepted"
 }
 
 test "damaged input is read or refused, and never panics" (position: u16, new_byte: u8?) {
   var input = copy sample.bytes
   index = Int(position) % input.size
   if new_byte is some(byte) { input[index] = byte } else { input.truncate(index) }
-  _ = parse(input) catch InvalidShift(e) { expect 1 <= e.line_number <= 10 }
+  _ = parse(input) catch InvalidShift(e) { expect 1 <= e.line_number <= 11 }
 }
 
 // The same, for a shift that follows this handover.
@@ -113,12 +120,14 @@ fn refusal_after_handover(text: Str) -> Text {
 }
 
 test refusal_after_handover {
-  "lanes 1 1;space s 1 in 2;supply A x;hold B x" => "accepted"
-  "lanes 1 1;space s 1 in 2;paint A due 1"       => "3 repeated_body"
-  "lanes 1 1;space s 1 in 2; \tpaint B due 1"    => "3 repeated_body"
-  "lanes 1 1;space s 1 in 2;hold A x"            => "3 repeated_hold"
-  "lanes 1 1;space s 1 in 2;supply B x"          => "3 unknown_hold"
-  "lanes 1 1;spcae s 1 in 2"                     => "2 unknown_line"
-  "lanes 1 1;call 2"                             => "handover 3 unknown_option"
-  "lanes 1;space s 1 in 2"                       => "handover 3 unknown_lane"
+  "lanes 1 1;space s 1 in 2;supply A x;hold B x"   => "accepted"
+  "lanes 1 1;space s 1 in 2;paint A due 1"         => "3 repeated_body"
+  "lanes 1 1;space s 1 in 2; \tpaint B due 1"      => "3 repeated_body"
+  "lanes 1 1;space s 1 in 2;hold A x"              => "3 repeated_hold"
+  "lanes 1 1;space s 1 in 2;supply B x"            => "3 unknown_hold"
+  "lanes 1 1;space s 1 in 2;rush B;rush A"         => "accepted"
+  "lanes 1 1;space s 1 in 2;rush B;space t 1 in 2" => "4 late_rule"
+  "lanes 1 1;spcae s 1 in 2"                       => "2 unknown_line"
+  "lanes 1 1;call 2"                               => "handover 3 unknown_option"
+  "lanes 1;space s 1 in 2"                         => "handover 3 unknown_lane"
 }

@@ -4,7 +4,7 @@ import ./spacing { Rule }
 pub table Problem | message: LogLine {
   not_text        | "the line isn't printable UTF-8"
   stray_break     | "this line has a line break that isn't LF or CR LF"
-  unknown_line    | "expected lanes, space, paint, hold, supply or call"
+  unknown_line    | "expected lanes, space, paint, hold, supply, rush or call"
   bad_lanes       | "expected `lanes CAPACITY...`, each from 1 to 4294967295"
   bad_space       | "expected `space OPTION LIMIT in WINDOW`, with 1 <= LIMIT < WINDOW <= 4294967295"
   bad_paint       | "expected `paint BODY due CALL OPTION...`, with CALL from 0 to 4294967295"
