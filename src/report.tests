@@ -16,6 +16,7 @@ type Plant {
   queue: List<Car> = [],
   gone: List<Car> = [],
   holds: List<(Int, Text)> = [],
+  rushed: List<Int> = [],  // The cars that were rushed and are still here, from the first.
   painted: Int = 0,
   call: Int = 0,
   gone_before: Int = 0,
@@ -82,14 +83,20 @@ fn Plant.answer(edit self) {
   by_age =
     (if clean.is_empty() { available } else { clean }).sorted_by(lane => @lanes[lane][0].serial)
   old_lane = by_age[0]
-  new_lane = by_age.sorted_by(lane => -@points(lane).sum())[0]
+  wanted = @rushed.flat_map(serial => {
+    by_age.filter(lane => @lanes[lane].any(car => car.serial == serial))
+  })
+
+  new_lane = wanted.first() else by_age.sorted_by(lane => -@points(lane).sum())[0]
   chosen = if @old_leads { old_lane } else { new_lane }
 
   car = copy @lanes[chosen][0]
   late = @call - car.due
   if late > 0 { @lateness.push(late) }
   remark = if late > 0 { ", {calls(late)} late" } else { "" }
-  @lines.push("call {@call}: B{car.serial} from lane {chosen + 1}{remark}")
+  mark = if @rushed.has(car.serial) { ", rushed" } else { "" }
+  @lines.push("call {@call}: B{car.serial} from lane {chosen + 1}{remark}{mark}")
+  @rushed.retain(serial => serial != car.serial)
 
   if new_lane != old_lane {
     gain = [0, 1, 2].map(part => @points(new_lane)[part] - @points(old_lane)[part])
@@ -108,6 +115,14 @@ fn Plant.answer(edit self) {
 
   @gone.push(@lanes[chosen].remove(0))
   @fill()
+}
+
+fn Plant.rush(edit self, serial: Int) {
+  if @gone.any(car => car.serial == serial) {
+    @lines.push("too late: B{serial} left before its rush")
+  } else {
+    @rushed.push_unique(serial)
+  }
 }
 
 fn Plant.stranded(self, car: Car, place: Str) -> Text {
@@ -157,6 +172,8 @@ fn Plant.handover_text(self) -> Text {
     }
   }
 
+  for serial in @rushed { lines.push(["rush B{serial}"]) }
+
   lines.map(words => words.join(" ") + "\n").join("") + "end\n"
 }
 
@@ -192,8 +209,15 @@ fn random_events(edit plant: Plant, edit rng: random.Rng, scale: Scale) -> Text 
     text.add("space {rule.option} {rule.limit} in {rule.window}\n")
   }
 
+  rush_percent = [0, 5, 30][rng.below(3)]
   for event in 0..scale.head_start + rng.below(150) {
     painted = plant.painted
+    while painted > 0 and rng.below(100) < rush_percent {
+      serial = painted - 1 - rng.below(min(painted, plant.unreleased().size + 3))
+      text.add("rush B{serial}\n")
+      plant.rush(serial)
+    }
+
     kind = if event < scale.head_start { 0 } else { rng.below(10) }
     if kind < 4 {
       due = if rng.below(20) == 0 { 4294967295 } else { plant.call + rng.below(15) }
@@ -305,6 +329,7 @@ test "cutting a shift between events changes only the totals" (seed: u64, lead: 
 fn Plant.take_over(edit self, earlier: Plant, edit rng: random.Rng) {
   @painted = earlier.painted
   @holds = earlier.holds
+  @rushed = earlier.rushed
   (@gone, @gone_before) = (earlier.gone, earlier.gone.size)
   (@call, @calls_before) = (earlier.call, earlier.call)
   for found in earlier.unreleased() {

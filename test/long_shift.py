@@ -2,7 +2,8 @@
 """Runs 20,000 bodies, some weeks of a plant's work, through the built program under each lead.
 
 It checks the printed sequence against the shift, that the new choice is worth having, and that
-cutting the work into twenty shifts with handovers changes only the totals.
+cutting the work into twenty shifts with handovers changes only the totals. Then it checks
+the same work with rushes, whose bodies have to be marked and to leave sooner.
 """
 import os
 import random
@@ -40,7 +41,7 @@ def report_before_totals(shift, *flags):
     return report[: report.index("\nreleased: ")]
 
 
-def chained_reports(lead):
+def chained_reports(lines, lead):
     header, events = lines[: 1 + len(RULES)], lines[1 + len(RULES) :]
     size = len(events) // 20 + 1
     for at in range(0, len(events), size):
@@ -52,9 +53,10 @@ def chained_reports(lead):
         yield report_before_totals(header + events[at : at + size], *flags)
 
 
-def breaches_and_lateness(lead):
+def checked_run(lines, lead):
+    """Returns the report, each body's call and the breaches."""
     report = report_before_totals(lines, "--lead", lead)
-    assert "".join(chained_reports(lead)) == report, "handovers change nothing"
+    assert "".join(chained_reports(lines, lead)) == report, "handovers change nothing"
 
     releases = re.findall(r"^call (\d+): (\S+) from lane", report, re.M)
     sequence = [name for _, name in releases]
@@ -69,9 +71,39 @@ def breaches_and_lateness(lead):
                 breaches.append((name, option))
     assert re.findall(r"^  breach: (\S+) breaks (\S+)", report, re.M) == breaches
 
-    return len(breaches), sum(max(int(call) - due[name], 0) for call, name in releases)
+    return report, {name: int(call) for call, name in releases}, breaches
+
+
+def breaches_and_lateness(lead):
+    _, calls, breaches = checked_run(lines, lead)
+    return len(breaches), sum(max(call - due[name], 0) for name, call in calls.items())
 
 
 new, old = breaches_and_lateness("new"), breaches_and_lateness("old")
 print(f"breaches and calls late: new {new}, old {old}")
 assert new[0] < old[0] and new[1] < old[1]
+
+# Now and then a planner rushes one of the latest bodies, which may have left already.
+with_rushes, rushes, calls_so_far = [], [], 0
+for line in lines:
+    with_rushes.append(line)
+    if line == "call":
+        calls_so_far += 1
+        if rng.random() < 0.05:
+            name = f"B{calls_so_far + rng.randrange(HEAD_START)}"
+            with_rushes.append(f"rush {name}")
+            rushes.append((name, calls_so_far))
+
+
+def waits_after_rushes(lead):
+    report, calls, _ = checked_run(with_rushes, lead)
+    in_time = {name for name, after in rushes if calls[name] > after}
+    too_late = [name for name, after in rushes if calls[name] <= after]
+    assert set(re.findall(r"^call \d+: (\S+) .*, rushed$", report, re.M)) == in_time
+    assert re.findall(r"^too late: (\S+) left before its rush$", report, re.M) == too_late
+    return sum(max(calls[name] - after, 0) for name, after in rushes)
+
+
+new, old = waits_after_rushes("new"), waits_after_rushes("old")
+print(f"calls waited after {len(rushes)} rushes: new {new}, old {old}")
+assert 2 * new < old
