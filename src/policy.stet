@@ -62,8 +62,12 @@ pub fn score(buffer: Buffer, lane: Size, call: Size) -> Score {
 
 // The rank of the lane's earliest rush. A lane that has none comes after all those that do.
 fn rush_rank(buffer: Buffer, lane: Size) -> Size {
-  ranks = buffer.lanes[lane].bodies.filter_map(body => buffer.rush_rank(body.number))
-  ranks.min() else buffer.rushes.size
+  var earliest = buffer.rushes.size
+  for body in buffer.lanes[lane].bodies {
+    if buffer.rush_rank(body.number) is some(rank) { earliest = min(earliest, rank) }
+  }
+
+  earliest
 }
 
 // The allowed lane with the earliest rush, or else with the best score. In a tie, the body that was
