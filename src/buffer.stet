@@ -31,6 +31,8 @@ pub type Buffer {
 
   claim @lanes.sum(lane => lane.bodies.size) + @released.size == @entered
 
+  claim every number: Size { @rush_ranks.get(number) == @rushes.find(number) }
+
   // The plant stays as it was given.
   claim every method {
     @capacities() == (old self).capacities() and @rules == old @rules
@@ -64,11 +66,12 @@ pub spec fn Buffer.only_moved_from(self, before: Buffer) -> Bool {
     and @rules == before.rules
     and @painted == before.painted
     and identical(@missing, before.missing)
+    and @rushes == before.rushes
 }
 
 pub fn Buffer.new(capacities: [Capacity], rules: [Rule]) -> Buffer {
   claim result.rules == rules and result.capacities() == capacities
-  claim result.painted.is_empty() and result.released.is_empty()
+  claim result.painted.is_empty() and result.released.is_empty() and result.rushes.is_empty()
   claim every number: Size { result.has_all_parts(number) }
 
   Buffer { rules: copy rules, lanes: capacities.map(capacity => Lane { capacity, bodies: [] }) }
@@ -85,7 +88,7 @@ pub fn Buffer.paint(edit self, take body: Body) {
 pub fn Buffer.remember(edit self, body: Body) {
   require body.number == @painted.size and @released.size == @painted.size
   claim @painted == old @painted + [body] and @released == old @released + [body]
-  claim @lanes == old @lanes and identical(@missing, old @missing)
+  claim @lanes == old @lanes and identical(@missing, old @missing) and @rushes == old @rushes
 
   @painted.push(body)
   @released.push(body)
@@ -206,12 +209,19 @@ pub fn Buffer.missing_parts(self, number: Size) -> List<Text> {
 }
 
 pub fn Buffer.rush(edit self, number: Size) {
+  claim @rushes == old @rushes + [number]
+  claim identical(self, Buffer { ..old self, rushes: @rushes, rush_ranks: @rush_ranks })
+
   if not @rush_ranks.has(number) { @rush_ranks[number] = @rushes.size }
   @rushes.push(number)
 }
 
 // A body that was rushed earlier has a lower rank. It's none if the body was never rushed.
-pub fn Buffer.rush_rank(self, number: Size) -> Size? { @rush_ranks.get(number) }
+pub fn Buffer.rush_rank(self, number: Size) -> Size? {
+  claim result == @rushes.find(number)
+
+  @rush_ranks.get(number)
+}
 
 // Whether this lane has a front body, and that body lacks no part.
 pub spec fn Buffer.can_leave(self, lane: Int) -> Bool {
@@ -314,6 +324,7 @@ pub fn Buffer.release(edit self, lane: Size) -> Release {
 
   // The record names exactly the rules that the sequence now breaks.
   claim result.breaches == @rules.filter(rule => ends_in_breach(@released, rule))
+  claim result.is_rushed == @rushes.has(result.body.number)
 
   // The front body is counted in its lane, so it can't be among those released as well.
   spec number = @lanes[lane].bodies[0].number

@@ -60,8 +60,19 @@ pub fn score(buffer: Buffer, lane: Size, call: Size) -> Score {
   }
 }
 
+// Whether one of these bodies is in the lane.
+spec fn has_any(buffer: Buffer, lane: Size, numbers: [Size]) -> Bool {
+  any body in buffer.lanes[lane].bodies { numbers.has(body.number) }
+}
+
 // The rank of the lane's earliest rush. A lane that has none comes after all those that do.
 fn rush_rank(buffer: Buffer, lane: Size) -> Size {
+  claim result <= buffer.rushes.size
+  claim (result < buffer.rushes.size) == has_any(buffer, lane, buffer.rushes)
+  claim every count in 0..=buffer.rushes.size {
+    (result < count) == has_any(buffer, lane, buffer.rushes[..count])
+  }
+
   var earliest = buffer.rushes.size
   for body in buffer.lanes[lane].bodies {
     if buffer.rush_rank(body.number) is some(rank) { earliest = min(earliest, rank) }
@@ -75,7 +86,21 @@ fn rush_rank(buffer: Buffer, lane: Size) -> Size {
 pub fn choose(buffer: Buffer, call: Size) -> Size? {
   claim if result is some(lane) { buffer.may_release(lane) }
   claim (result is none) == buffer.none_can_leave()
+
+  // However few of the earliest rushes are counted, no allowed lane that has one is passed over for
+  // a lane that has none.
   claim if result is some(chosen) {
+    every count in 0..=buffer.rushes.size {
+      every lane in 0..buffer.lanes.size {
+        if buffer.may_release(lane) and has_any(buffer, lane, buffer.rushes[..count]) {
+          has_any(buffer, chosen, buffer.rushes[..count])
+        }
+      }
+    }
+  }
+
+  // Only a rush can outweigh the points.
+  claim if result is some(chosen) and not has_any(buffer, chosen, buffer.rushes) {
     every lane in 0..buffer.lanes.size {
       if buffer.may_release(lane) {
         score(buffer, lane, call).total() <= score(buffer, chosen, call).total()

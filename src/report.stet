@@ -99,6 +99,7 @@ fn delivery_lines(delivery: Delivery) -> List<Text> {
 
 fn release_line(delivery: Delivery) -> Text {
   claim is_plain_line(result)
+  claim result.ends_with(", rushed") == delivery.release.is_rushed
 
   release = delivery.release
   late = calls_late(delivery)

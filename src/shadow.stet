@@ -5,6 +5,7 @@ import ./controller { Controller, Controllers, Ratio, Slot, State }
 import ./policy { Score }
 import ./shift {
   Event, Hold, Shift, before_call, bodies_in, call_follows_its_past, calls_in, is_missing,
+  rushes_in,
 }
 import ./spacing { Body, ends_in_breach }
 
@@ -67,12 +68,13 @@ pub table Fault   | message: LogLine {
 
 pub data ControllerFault { calls: Size, fault: Fault }
 
-// Whether the buffer has the shift's lanes and rules, and the bodies and holds of its start and of
-// these events.
+// Whether the buffer has the shift's lanes and rules, and the bodies, holds and rushes of its start
+// and of these events.
 pub spec fn follows(buffer: Buffer, shift: Shift, events: [Event]) -> Bool {
   buffer.capacities() == shift.capacities
     and buffer.rules == shift.rules
     and buffer.painted == shift.start.buffer.painted + bodies_in(events)
+    and buffer.rushes == shift.start.buffer.rushes + rushes_in(events)
     and shift.start.buffer.released.is_prefix_of(buffer.released)
     and every number: Size, part: Text {
       buffer.lacks(number, part) == is_missing(shift.start.buffer, events, number, part)
@@ -105,6 +107,18 @@ pub spec fn is_whole(delivery: Delivery, shift: Shift) -> Bool {
   }
 }
 
+// A release is marked exactly when the handover or the shift rushed its body before that call.
+pub spec fn marks_just_rushed_bodies(steps: [Step], shift: Shift) -> Bool {
+  every step in steps {
+    if step is :delivery(delivery) { delivery.release.is_rushed == was_rushed(delivery, shift) }
+  }
+}
+
+pub spec fn was_rushed(delivery: Delivery, shift: Shift) -> Bool {
+  past = before_call(shift.events, delivery.call - shift.start.calls)
+  (shift.start.buffer.rushes + rushes_in(past)).has(delivery.release.body.number)
+}
+
 pub spec fn leaves_no_hold(shift: Shift) -> Bool {
   every number: Size, part: Text {
     not is_missing(shift.start.buffer, shift.events, number, part)
@@ -129,6 +143,7 @@ pub fn run(shift: Shift, lead: Lead, ending: Ending = :drain) -> Outcome {
   }
 
   claim if succeeds { delivers_only_whole_bodies(result.steps, shift) }
+  claim if succeeds { marks_just_rushed_bodies(result.steps, shift) }
 
   // What left in earlier shifts stays gone, and assembly never gets it again.
   claim if succeeds { result.left_before == shift.start.buffer.released.size }
@@ -190,6 +205,7 @@ fn Outcome.play(edit self, edit controller: Controller, shift: Shift, lead: Lead
   }
 
   claim if succeeds { delivers_only_whole_bodies(@steps, shift) }
+  claim if succeeds { marks_just_rushed_bodies(@steps, shift) }
   claim if succeeds { Outcome.answer_call.calls.size == @calls - shift.start.calls }
 
   // Each call is answered from just what the shift has said by then.
@@ -329,6 +345,10 @@ fn Outcome.answer_call(edit self, edit controller: Controller, lead: Lead) {
   claim if succeeds { @steps == old @steps + [@steps[@steps.size - 1]] }
   claim if succeeds and @steps[@steps.size - 1] is :delivery(delivery) {
     delivery.call == @calls and (old @buffer).has_all_parts(delivery.release.body.number)
+  }
+
+  claim if succeeds and @steps[@steps.size - 1] is :delivery(delivery) {
+    delivery.release.is_rushed == (old @buffer.rushes).has(delivery.release.body.number)
   }
 
   claim if succeeds {

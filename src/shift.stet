@@ -23,6 +23,10 @@ pub spec fn bodies_in(events: [Event]) -> [Body] {
   events.filter_map(event => if event is :paint(body) { some(body) } else { none })
 }
 
+pub spec fn rushes_in(events: [Event]) -> [Size] {
+  events.filter_map(event => if event is :rush(number) { some(number) } else { none })
+}
+
 pub spec fn calls_in(events: [Event]) -> Int { events.count(event => event is :call) }
 
 // Whether these events leave the body without the part: the last word on it was a hold, or it was
@@ -71,6 +75,7 @@ pub fn parse(input: [u8], handed_over: [u8]? = none) -> Shift {
   claim if succeeds and handed_over is none {
     result.start.calls == 0
       and result.start.buffer.painted.is_empty()
+      and result.start.buffer.rushes.is_empty()
       and every number: Size { result.start.buffer.has_all_parts(number) }
   }
 
