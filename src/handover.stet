@@ -20,6 +20,10 @@ spec fn shows_holds(lines: [Text], buffer: Buffer, body: Body) -> Bool {
   }
 }
 
+spec fn shows_rush(lines: [Text], buffer: Buffer, body: Body) -> Bool {
+  if buffer.rushes.has(body.number) { lines.has(rush_line(body)) }
+}
+
 pub fn handover_lines(calls: u32, buffer: Buffer) -> List<Text> {
   // Every body is listed where it is, and those that left are in order.
   claim result.size >= buffer.painted.size + 2 and result[0] == "calls {calls}"
@@ -38,6 +42,13 @@ pub fn handover_lines(calls: u32, buffer: Buffer) -> List<Text> {
   }
 
   claim every body in buffer.painted[buffer.entered..] { shows_holds(result, buffer, body) }
+
+  // And of every rush on such a body.
+  claim every lane in buffer.lanes {
+    every body in lane.bodies { shows_rush(result, buffer, body) }
+  }
+
+  claim every body in buffer.painted[buffer.entered..] { shows_rush(result, buffer, body) }
 
   // No earlier line could be cut down to look like the last.
   claim result[result.size - 1] == "end"
@@ -77,6 +88,9 @@ fn rush_line(body: Body) -> Text { "rush {body.name}" }
 
 // The order of these lines tells the next shift which body was rushed first.
 fn rush_lines(buffer: Buffer, bodies: [Body]) -> List<Text> {
+  claim every body in bodies { shows_rush(result, buffer, body) }
+  claim every line in result { not line.starts_with("end") }
+
   var rushed = bodies.filter(body => buffer.rush_rank(body.number) is not none)
   rushed.sort_by_int(body => buffer.rush_rank(body.number) else panic("it was rushed"))
   rushed.map(body => rush_line(body))
@@ -105,22 +119,29 @@ spec fn has_hold(buffer: Buffer, name: Str, part: Str) -> Bool {
   any body in buffer.painted { body.name == name and buffer.lacks(body.number, part) }
 }
 
-// Whether the buffer has the body or the hold that a line with these words tells of.
+spec fn has_rush(buffer: Buffer, name: Str) -> Bool {
+  any body in buffer.painted { body.name == name and buffer.rushes.has(body.number) }
+}
+
+// Whether the buffer has the body, the hold or the rush that a line with these words tells of.
 spec fn is_taken_in(buffer: Buffer, words: [Str]) -> Bool {
   match words {
     ["left", name, ..] => has_left_body(buffer, name)
     ["body", name, ..] => has_body(buffer, name) and not has_left_body(buffer, name)
     ["hold", name, part] => has_hold(buffer, name, part)
+    ["rush", name] => has_rush(buffer, name)
     else => true
   }
 }
 
-// Bodies and holds may have been added, but none has gone, and no body has left or come back.
+// Bodies, holds and rushes may have been added, but none has gone, and no body has left or come
+// back.
 spec fn keeps_all(before: Buffer, after: Buffer) -> Bool {
   every name: Text {
     (if has_body(before, name) {
       has_body(after, name) and has_left_body(after, name) == has_left_body(before, name)
     })
+      and (if has_rush(before, name) { has_rush(after, name) })
       and every part: Text {
         if has_hold(before, name, part) { has_hold(after, name, part) }
       }
@@ -139,7 +160,7 @@ pub fn parse(input: [u8], capacities: [Capacity], rules: [Rule]) -> Handover {
     any line in lines_of(input) { words_of(line) returns words and words is ["end"] }
   }
 
-  // No body or hold is dropped, and no body is there twice.
+  // No body, hold or rush is dropped, and no body is there twice.
   claim if succeeds {
     every line in lines_of(input) {
       words_of(line) returns words and is_taken_in(result.buffer, words)
