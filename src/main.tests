@@ -522,3 +522,33 @@ test "a rush needs the name of one painted body" with scenarios {
       == CommandResult { exit_code: 2, stderr: "lanes: {message}\n" }
   })
 }
+
+test "a rush that a hold delays is handed over, and ranks before the next shift's" with scenarios {
+  plant = "lanes 1 1 1\n"
+  bodies = "paint A due 9\npaint B due 9\npaint C due 9\npaint D due 9\n"
+  with_tool(() => {
+    early = plant + bodies + "hold C seats\nrush D\nrush C\nrush B\ncall\n"
+    expect run_command("--handover buffer.hand -", input: early).stdout.lines()[0]
+      == "call 1: B from lane 2, rushed"
+    expect scenarios.read_file("buffer.hand") == """
+      calls 1
+      left B
+      body A in 1 due 9
+      body C in 3 due 9
+      body D in 2 due 9
+      hold C seats
+      rush D
+      rush C
+      end
+
+      """
+
+    late = plant + "rush A\nrush C\nsupply C seats\n"
+    lines = run_command("--from buffer.hand -", input: late).stdout.lines()
+    expect lines.filter(line => line.starts_with("call ")) == [
+      "call 2: D from lane 2, rushed",
+      "call 3: C from lane 3, rushed",
+      "call 4: A from lane 1, rushed",
+    ]
+  })
+}
