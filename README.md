@@ -14,7 +14,7 @@ The report begins like this, and ends with totals:
       differs: new B, old A, score +18 (spacing +10, lateness +3, holds +5)
     call 2: E from lane 3, 1 call late
 
-A score uses the new policy's own weights, so it says why the two differ, and not which is better. It can only favor the old choice if that's a breach that could have been avoided. To judge them, run the shift again with the old choice released, and compare the breaches and lateness:
+A score uses the new policy's own weights, so it says why the two differ, and not which is better. It's negative only if a rush decided the new choice, since a rush earns no points, or if the old choice is a breach that could have been avoided. To judge them, run the shift again with the old choice released, and compare the breaches and lateness:
 
     tmp/main --lead old examples/short.shift
 
@@ -30,9 +30,23 @@ A shift is a file, or `-` for standard input. The lanes come first, then the rul
 | `paint A due 7 sunroof` | Body A is painted, with these options, and should leave by the 7th call. It waits if all lanes are full |
 | `hold A seats` | A is missing a part |
 | `supply A seats` | That part has come |
+| `rush A` | A is wanted first |
 | `call` | Assembly takes a body |
 
 After the last line, assembly goes on calling until no body can leave, unless the shift is handed over.
+
+## Rushing a body
+From `rush D` until D has left, the new controller chooses D's lane, whatever the points. So the bodies ahead of it go, and then it does. Its release is marked under either lead, and the score of a differing choice may be negative:
+
+    call 1: C from lane 2
+      differs: new C, old A, score -2 (spacing 0, lateness -2, holds 0)
+    call 2: D from lane 2, rushed
+
+- Of several rushed bodies in lanes, the one that was rushed first decides. Rushing a body again changes nothing.
+- **A rush never overrides a hold or a spacing rule.** Its lane is passed over while the front body is held, or would break a rule when another available front wouldn't. The next rush then decides, or else the points.
+- A waiting body keeps its turn, and its rush counts once it's in a lane.
+- A rush on a body that has left is reported, as `too late: D left before its rush`, and isn't an error.
+- The old controller knows nothing of rushes, so they move nothing under `--lead old`.
 
 ## Handing over
 With `--handover FILE`, assembly stops at the shift's last line, and FILE gets the buffer as it stands. With `--from FILE`, a shift starts from there. Neither takes `-`. Here are two shifts in a chain:
@@ -68,6 +82,7 @@ Someone who has walked the lanes can write a handover too, with comments as in a
 | `left A sunroof` | Each body ever released, with its options, in order of release |
 | `body B in 2 due 4` | Each unreleased body, with its lane or `waiting` and its options, in order of painting. Waiting ones come last |
 | `hold B seats` | Each part that hasn't come |
+| `rush D` | Each unreleased body that was rushed, in order of rushing |
 | `end` | Without this, the file is taken to be cut short, and is refused |
 
 A shift still gives its own lanes and rules. They may differ from the last shift's, so long as the unreleased bodies fit their lanes and a rule names each of their options. Every body in the handover counts as painted, and totals cover one run alone. A run that fails leaves FILE as it was.
@@ -75,26 +90,27 @@ A shift still gives its own lanes and rules. They may differ from the last shift
 ## The two controllers
 **The old one** puts a body in the first lane with room that ends in the same options, or else in the shortest lane with room. Of the front bodies that aren't held, it releases the oldest that keeps every rule, or else the oldest.
 
-**The new one** also takes a body that keeps every rule if there is one. Among those that it may take, the most points win, and the oldest in a tie.
+**The new one** also takes a body that keeps every rule if there is one. Among those that it may take, the one whose lane has the earliest rush goes. If none has a rush, the most points win, and the oldest in a tie.
 - **Spacing:** +10 for each rule on the body's options that it keeps, so that options don't pile up, and -30 for each that it breaks.
 - **Lateness:** how many calls late the lane's most pressing body would be if this lane had every call. It's negative if there's time to spare. Bodies at or behind a hold don't count.
 - **Holds:** -5 if the lane has a held body, since the room that's made would trap a new body behind it.
 
 ## What's proved, checked and tested
 **Proved,** of the shift and its handover as they were read, and whatever the C code answers:
-- Each call is answered once and in order, from the lanes, rules, bodies and holds that the handover and the shift have given by then.
+- Each call is answered once and in order, from the lanes, rules, bodies, holds and rushes that the handover and the shift have given by then.
 - Only the front body of a lane leaves, and never while the handover or the shift says that it lacks a part.
 - No body is lost, altered or released twice, and no lane holds more than the shift's capacity for it. A body that left in an earlier shift isn't released again.
 - A run that finishes without handing over has gone on until no body can leave or enter. If every missing part has come, each of the shift's bodies has then been released exactly once.
 - A call goes empty only when no body can leave, and no empty call is added to the shift's own.
 - A spacing rule is broken only when every available front body would break one. Every release is recorded, with exactly the rules that it broke.
-- No body that the new controller may take has more points than the one that it chooses.
+- If the lanes that the new controller may take have rushed bodies, it chooses the lane of the one that was rushed first. If they have none, no body that it may take has more points than the one that it chooses.
+- A release is marked as rushed, and its line ends with `, rushed`, exactly when the handover or the shift rushed its body before that call.
 - A difference is recorded exactly when the two controllers choose different lanes. It has both bodies, and the new choice's points less the old one's, in the state before the release.
 - The report has a line for each release, breach and differing choice, and no other lines that begin as a breach or a difference does.
 - A run that finishes without handing over prints that report. It exits with 0 if every body was released, and with 1 if not.
 - A run that hands over answers only the shift's own calls, and exits with 0 only if saving the file succeeded.
-- Its handover has the run's calls, a line for each body that left, in order, a line for each other body with its place, and a line for each part that an unreleased body lacks. Only its last line begins with `end`.
-- A handover is accepted only if it has an `end` line. The shift then starts with every hold that it lists, and with each body that it lists, once, as released or unreleased just as it says.
+- Its handover has the run's calls, a line for each body that left, in order, a line for each other body with its place, a line for each part that an unreleased body lacks, and one for each unreleased body that was rushed. Only its last line begins with `end`.
+- A handover is accepted only if it has an `end` line. The shift then starts with every hold and rush that it lists, and with each body that it lists, once, as released or unreleased just as it says.
 
 The proofs stop at the shift's parser, at splitting a file into lines and words, at the C code, at how points are worked out, and at the wording of each line. They don't show that a run finishes, since the C code may crash, hang or be refused for a fault.
 
@@ -103,13 +119,13 @@ The proofs stop at the shift's parser, at splitting a file into lines and words,
 - Its entries go to a lane with room, and its choice is an available front body. When it leads, its choice is also checked for a needless breach.
 
 **Only tested:**
-- Reading the shift and `--lead`, the points and their ties, that a run finishes, and the report's wording, order, totals, empty calls, late holds and stranded bodies.
+- Reading the shift and `--lead`, the points and their ties, that a run finishes, and the report's wording, order, totals, empty calls, late holds, late rushes and stranded bodies.
 - That cutting a shift and handing over changes only the totals. Random shifts are cut at some or all of their events, and one of 20,000 bodies is cut into twenty.
-- That a written handover reads back the same, the order of its `body` and `hold` lines, reading its calls, lanes, due calls and options, and its other refusals. Random chains of shifts, whose lanes, rules and lead change, are compared with the model.
+- That a written handover reads back the same, the order of its `body`, `hold` and `rush` lines, that no rush is added as it's written or read, reading its calls, lanes, due calls, options and order of rushing, and its other refusals. Random chains of shifts, whose lanes, rules and lead change, are compared with the model.
 - Reading the two flags, getting the handover's text to and from their files, and printing the report of a run that hands over.
 - That the file is replaced whole or not at all, through kills, power cuts, a failing disk and a lost report.
 - The old controller's entries and choices, that it's given the right rules and options, and that realigning it works.
-- Whole reports are compared with a plain model's on random shifts, with up to 40 lanes and 12 rules. On one made-up shift of 20,000 bodies, the new choice has to have fewer breaches and less lateness than the old.
+- Whole reports are compared with a plain model's on random shifts, with up to 40 lanes and 12 rules, with rushes and without. On one made-up shift of 20,000 bodies, the new choice has to have fewer breaches and less lateness than the old. With rushes added, it has to halve their bodies' wait.
 - The C code's handling of memory. test/memory.sh makes random calls of the module and its glue under the address, leak and undefined-behavior sanitizers. It's skipped if the C compiler doesn't have them.
 
-Each call goes through every body in the lanes, and through the rules' windows for each lane. With 8 lanes of 8 and short windows, a million bodies take 10 to 20 seconds and 1.2 GB. With windows as long as the shift, 20,000 bodies take 30 seconds. A handover grows by a line for each release. With a million, it has 18 MB, and takes about a second to read and write.
+Each call goes through every body in the lanes, and through the rules' windows for each lane. With 8 lanes of 8 and short windows, a million bodies take 10 to 20 seconds and 1.2 GB, or 1.3 GB with a rush for each. With windows as long as the shift, 20,000 bodies take 30 seconds. A handover grows by a line for each release. With a million, it has 18 MB, and takes about a second to read and write.
