@@ -128,4 +128,4 @@ The proofs stop at the shift's parser, at splitting a file into lines and words,
 - Whole reports are compared with a plain model's on random shifts, with up to 40 lanes and 12 rules, with rushes and without. On one made-up shift of 20,000 bodies, the new choice has to have fewer breaches and less lateness than the old. With rushes added, it has to halve their bodies' wait.
 - The C code's handling of memory. test/memory.sh makes random calls of the module and its glue under the address, leak and undefined-behavior sanitizers. It's skipped if the C compiler doesn't have them.
 
-Each call goes through every body in the lanes, and through the rules' windows for each lane. With 8 lanes of 8 and short windows, a million bodies take 10 to 20 seconds and 1.2 GB, or 1.3 GB with a rush for each. With windows as long as the shift, 20,000 bodies take 30 seconds. A handover grows by a line for each release. With a million, it has 18 MB, and takes about a second to read and write.
+Each call goes through every body in the lanes, and through the rules' windows for each lane. With 8 lanes of 8 and short windows, a million bodies take 10 to 20 seconds and 1.2 GB, or up to 1.6 GB with a rush for each. With windows as long as the shift, 20,000 bodies take 30 seconds. A handover grows by a line for each release. With a million, it has 18 MB, and takes about a second to read and write.
