@@ -96,23 +96,29 @@ A shift still gives its own lanes and rules. They may differ from the last shift
 - **Holds:** -5 if the lane has a held body, since the room that's made would trap a new body behind it.
 
 ## What's proved, checked and tested
-**Proved,** of the shift and its handover as they were read, and whatever the C code answers:
+**Proved,** of the shift and its handover as they were read, and whatever the C code answers.
+
+Of the releases:
 - Each call is answered once and in order, from the lanes, rules, bodies, holds and rushes that the handover and the shift have given by then.
 - Only the front body of a lane leaves, and never while the handover or the shift says that it lacks a part.
 - No body is lost, altered or released twice, and no lane holds more than the shift's capacity for it. A body that left in an earlier shift isn't released again.
 - A run that finishes without handing over has gone on until no body can leave or enter. If every missing part has come, each of the shift's bodies has then been released exactly once.
 - A call goes empty only when no body can leave, and no empty call is added to the shift's own.
 - A spacing rule is broken only when every available front body would break one. Every release is recorded, with exactly the rules that it broke.
-- If the lanes that the new controller may take have rushed bodies, it chooses the lane of the one that was rushed first. If they have none, no body that it may take has more points than the one that it chooses.
+- Of the lanes that the holds and spacing rules allow, the new controller chooses the one with the earliest rush. If none has a rush, it chooses one with the most points. Nothing limits how long a body waits, even a rushed one.
 - A release is marked as rushed, and its line ends with `, rushed`, exactly when the handover or the shift rushed its body before that call.
 - A difference is recorded exactly when the two controllers choose different lanes. It has both bodies, and the new choice's points less the old one's, in the state before the release.
-- The report has a line for each release, breach and differing choice, and no other lines that begin as a breach or a difference does.
-- A run that finishes without handing over prints that report. It exits with 0 if every body was released, and with 1 if not.
-- A run that hands over answers only the shift's own calls, and exits with 0 only if saving the file succeeded.
-- Its handover has the run's calls, a line for each body that left, in order, a line for each other body with its place, a line for each part that an unreleased body lacks, and one for each unreleased body that was rushed. Only its last line begins with `end`.
-- A handover is accepted only if it has an `end` line. The shift then starts with every hold and rush that it lists, and with each body that it lists, once, as released or unreleased just as it says.
 
-The proofs stop at the shift's parser, at splitting a file into lines and words, at the C code, at how points are worked out, and at the wording of each line. They don't show that a run finishes, since the C code may crash, hang or be refused for a fault.
+Of the report:
+- It has a line for each release, breach and differing choice, and no extra breach or difference.
+- A run that finishes without handing over prints that report. It exits with 0 if every body was released, and with 1 if not.
+
+Of a handover:
+- A run that hands over answers only the shift's own calls, and exits with 0 only if saving the file succeeded.
+- Its handover has the run's calls, and a line for each body that left, in order. It has a line for each other body too, and for that body's missing parts and its rush. Only its last line begins with `end`.
+- A handover is accepted only if it has an `end` line. The shift then starts with every body, hold and rush that it lists. Each body is there once, released or not as the handover says.
+
+The proofs stop at the shift's parser, at splitting a file into lines and words, at the C code, at how points are worked out, and at what each line says, such as the name, lane or score in it. They don't show that a run finishes, since the C code may crash, hang or be refused for a fault.
 
 **Checked on every call,** since nothing is proved about the C code:
 - The old controller's lanes, holds and recent releases match the command's just before each choice. It's proved that this check is never skipped, and that it compares all three.
@@ -121,11 +127,12 @@ The proofs stop at the shift's parser, at splitting a file into lines and words,
 **Only tested:**
 - Reading the shift and `--lead`, the points and their ties, that a run finishes, and the report's wording, order, totals, empty calls, late holds, late rushes and stranded bodies.
 - That cutting a shift and handing over changes only the totals. Random shifts are cut at some or all of their events, and one of 20,000 bodies is cut into twenty.
-- That a written handover reads back the same, the order of its `body`, `hold` and `rush` lines, that no rush is added as it's written or read, reading its calls, lanes, due calls, options and order of rushing, and its other refusals. Random chains of shifts, whose lanes, rules and lead change, are compared with the model.
+- That a handover keeps each body's lane, place in that lane, due call and options, the count of calls, and the order of releases and of rushes. So spacing and the ranking of rushes across a handover rest on tests. Random chains of shifts, whose lanes, rules and lead change, are compared with a plain model.
+- That writing or reading a handover adds no body, hold or rush, and that a bad handover is refused for faults other than a missing `end`.
 - Reading the two flags, getting the handover's text to and from their files, and printing the report of a run that hands over.
 - That the file is replaced whole or not at all, through kills, power cuts, a failing disk and a lost report.
 - The old controller's entries and choices, that it's given the right rules and options, and that realigning it works.
-- Whole reports are compared with a plain model's on random shifts, with up to 40 lanes and 12 rules, with rushes and without. On one made-up shift of 20,000 bodies, the new choice has to have fewer breaches and less lateness than the old. With rushes added, it has to halve their bodies' wait.
+- Whole reports are compared with the model's on random shifts, with up to 40 lanes and 12 rules, with rushes and without. On one made-up shift of 20,000 bodies, the new choice has to have fewer breaches and less lateness than the old. With rushes added, it has to halve their bodies' wait.
 - The C code's handling of memory. test/memory.sh makes random calls of the module and its glue under the address, leak and undefined-behavior sanitizers. It's skipped if the C compiler doesn't have them.
 
 Each call goes through every body in the lanes, and through the rules' windows for each lane. With 8 lanes of 8 and short windows, a million bodies take 10 to 20 seconds and 1.2 GB, or up to 1.6 GB with a rush for each. With windows as long as the shift, 20,000 bodies take 30 seconds. A handover grows by a line for each release. With a million, it has 18 MB, and takes about a second to read and write.
