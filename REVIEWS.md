@@ -28,3 +28,43 @@ None of these breaks SPEC.md, README.md or NOTES.md, but each was seen, and coul
 5. **A rush can be spent on a body that can't leave.** In `lanes 2 2` with A to D due 1, 2, 9 and 9, `hold D seats` and `rush D`, C goes first, A and B are each a call late, and D is stranded anyway. This is the third open question. A rushed body can also be stuck behind a hold while another lane is empty, since lane entry ignores holds.
 
 Also seen, but settled by the owner in the ticket on rushes: `--handover` replaces the shift's own file if it's given that name, and of two runs that share a handover, the slower one drops a body that the faster one painted. Both exit with 0.
+
+## 2027-01-08, at e1648d2: one bug found
+Tried, where the last review didn't look:
+- 20,000 shifts and handovers with lines or words dropped, repeated, moved or changed, against a new checker. The 15,542 bad ones were each refused at the right file and line, with no report and no file changed. The others lost no body or hold, released no held body, and reported just their breaches.
+- The 9,851 of those with no rush, on the program from before rushes. Every report, handover and exit code was the same.
+- Command lines: each order and spelling of the flags, file names that look like flags, aren't UTF-8 or have 255 bytes, dangling and hard links, and a handover's mode and owner.
+- Its surroundings: one core, a busy machine, 16 runs at once, no environment, few file descriptors, closed and non-blocking streams, a 35 s pause, signals while it reads, and a folder moved during a save.
+- Nine faults put into a scratch copy of the C code, and the real C process killed at random moments.
+- Size: 100,000 parts for one body (1 s), 300 rules (8 s), a million empty calls (4 s), and 500 bodies whose window covers 250,000 `left` lines (10 s). With 50,000 bodies in the lanes at once it takes 84 s, but no plant has such lanes.
+
+### Bug
+**If the C process dies just after the last call, the run exits with 101 but replaces the handover.** It's rare, since the process has to die at about the time that the controller is closed.
+
+Input: run `tmp/main --from h --handover h shift` on these files.
+
+    # shift                   # h
+    lanes 2                   calls 2
+    space s 1 in 3            left L0
+    call                      left L1
+                              body A in 1 due 1
+                              body B in 1 due 2
+                              end
+
+At a random moment in the last 70% of the run, send SIGKILL to the C process, which is the command's grandchild. That showed the bug in 2 of 1,500 runs. With 200,000 `left` lines, and `calls` and the window to match, it did in 5 of 250. To see it on every run, use a scratch copy with `abort()` at the top of `lc_close`.
+
+Right answer: a run that exits with 101 leaves `h` as it was. NOTES.md's rule 12 and README.md both say that a run that fails leaves the file as it was, so whoever sees a failure will run the shift again. Exiting with 0 and the new handover would be safe too, and that's what happens if the process is killed a little later.
+
+What it did: it printed the whole report, with `call 3: A`, and replaced `h`, which then had `calls 3` and `left A`. It exited with 101, saying `stopped: main returned, but some of its foreign handles weren't closed`. Running the shift again gave `call 4: B` and recorded B as gone, though assembly had called only once.
+
+### For the owner to decide
+Each was seen, and could hurt a user with no warning. The worst is first.
+
+1. **Leaving out one flag loses bodies, or brings them back.** Let `h` hand over B. A shift that's run with `--handover h` and no `--from` exits with 0, and B is in no file any more. That follows from the settled rule that `--handover` replaces anything. With `--from h` and no `--handover`, B is released but `h` still lists it, so the next shift starts with B in its lane again.
+2. **The totals can show no lateness while a body is far overdue,** since they cover only released bodies. Take the shift in the last review's first item, with 900 bodies and no rush. With `--handover`, it says `late bodies: 0`, and hands over X 899 calls overdue. Without, it says `late bodies: 1, by 901 calls`. README.md tells users to judge the two leads by these totals. Should they count overdue bodies that are handed over or stranded?
+3. **One hold can stop assembly while a lane stands empty,** since lane entry ignores holds. With `lanes 3 3`, `paint A due 1`, `hold A seats`, `paint B due 2` and `paint C due 3`, all three go into lane 1, and every call goes empty until the seats come.
+4. **A run that's killed as it ends may have replaced its handover.** SIGTERM just after the save ended it with the new file in place. That moment lasts 3 ms with 2,000 bodies, and 0.15 s with 200,000. No program can rule this out, but README.md could say to check the file's `calls` before running a killed shift again.
+5. **`--handover out shift > out` loses the report,** and exits with 0.
+6. **Names that look the same can be two bodies.** `A` and `A` with a zero-width space after it are both accepted, as are the two Unicode spellings of `Zoé`. So a pasted repeat can escape the check for a repeated body.
+
+Also seen: if main.foreign is missing or the C process can't start, the exit code is 2, which README.md keeps for bad input and files.
