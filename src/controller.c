@@ -80,3 +80,5 @@ static State controller_Controller_state(Controller *self) {
   }
   return state;
 }
+
+static void controller_Controller_close(Controller *self) { controller_free_Controller(self); }

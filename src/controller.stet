@@ -33,4 +33,8 @@ pub port Controllers {
   Controller.overrule(edit self, lane: Size) -> Bool
 
   Controller.state(self) -> State
+
+  // Shuts the controller down, and returns once it has. Dropping it would do that too, but a crash
+  // would then fail the run only after main had returned.
+  Controller.close(take self)
 }

@@ -8,6 +8,7 @@ import ./handover
 import ./report
 import ./shadow
 import ./shift
+import ./controller { Controllers }
 
 // Runs a shift through the old and the new lane controller, and scores the choices that differ.
 data Options {
@@ -49,6 +50,11 @@ fn main() -> u8 {
   }
 
   claim never uses files except [files.read, hand_over]
+
+  // While the old controller is open, its death fails the run. So it's shut down for good before
+  // the handover is touched.
+  claim Controllers.open.calls.size <= 1
+  claim before hand_over { Controllers.open returned _ and Controllers.close returned _ }
 
   options = cli.read<Options>("lanes") catch e { return cli.report(e) }
   input = io.reader_or_stdin(options.file.path()).read_all() catch e {

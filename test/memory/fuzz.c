@@ -137,7 +137,7 @@ static void run_plant(void) {
     end_call();
   }
 
-  controller_free_Controller(controller);
+  controller_Controller_close(controller);
 }
 
 int main(void) {
