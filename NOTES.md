@@ -17,7 +17,7 @@
 9. Cutting a shift between any two events, and handing over with the same lanes, rules and lead, changes no release, empty call, breach, difference or score.
 10. Across handovers, no body is lost, released twice, or released while it lacks a part.
 11. A handover that's cut short before its `end` is never accepted.
-12. A run that fails leaves the `--handover` file as it was.
+12. A run that fails leaves the `--handover` file as it was, whenever the old controller dies.
 13. A release is marked as rushed exactly when its body was rushed before it left.
 14. Rushes change nothing in a run that has none, of its own or handed over.
 
@@ -31,7 +31,7 @@
 - A hold that's never cleared keeps its body, and those behind it. They're reported as stranded, or handed over.
 - Lane entry ignores holds. A body can be put behind a held one while another lane is empty.
 - An old choice that's a needless breach is only scored when the new controller leads. With `--lead old` it stops the run.
-- A crash of the old controller exits with 101, and a hang has no time limit.
+- A crash of the old controller exits with 101 and no report, even as it's shut down, and a hang has no time limit. Once it has been shut down, the death of its process doesn't fail the run.
 - A shift has no end mark, so one that's cut short may be run as a shorter shift.
 - Time is counted in calls, from 1 or on from a handover's `calls`, and an empty call counts. Lateness totals cover only released bodies.
 - A breach belongs to the body with the option that overfills a window. A body that breaks two rules makes two breaches.

@@ -18,7 +18,7 @@ A score uses the new policy's own weights, so it says why the two differ, and no
 
     tmp/main --lead old examples/short.shift
 
-It exits with 0 if every body was released or handed over, 1 if holds stranded some, 2 for a bad command line, shift or handover, or a handover that can't be written, and 3 if the old controller's answer was refused. It exits with 101 if the C code crashes or returns a number that can't be a lane or a body, such as -2, or if the report can't be written. If the C code hangs, so does the command.
+It exits with 0 if every body was released or handed over, 1 if holds stranded some, 2 for a bad command line, shift or handover, a handover that can't be written or C code that can't start, and 3 if the old controller's answer was refused. It exits with 101 if the C code crashes or returns a number that can't be a lane or a body, such as -2, or if the report can't be written. If the C code hangs, so does the command.
 
 ## A shift
 A shift is a file, or `-` for standard input. The lanes come first, then the rules, and then the events in order. A word that starts with `#` begins a comment.
@@ -115,6 +115,7 @@ Of the report:
 
 Of a handover:
 - A run that hands over answers only the shift's own calls, and exits with 0 only if saving the file succeeded.
+- The old controller has been shut down before that file is changed, and isn't opened again.
 - Its handover has the run's calls, and a line for each body that left, in order. It has a line for each other body too, and for that body's missing parts and its rush. Only its last line begins with `end`.
 - A handover is accepted only if it has an `end` line. The shift then starts with every body, hold and rush that it lists. Each body is there once, released or not as the handover says.
 
@@ -131,6 +132,7 @@ The proofs stop at the shift's parser, at splitting a file into lines and words,
 - That writing or reading a handover adds no body, hold or rush, and that a bad handover is refused for faults other than a missing `end`.
 - Reading the two flags, getting the handover's text to and from their files, and printing the report of a run that hands over.
 - That the file is replaced whole or not at all, through kills, power cuts, a failing disk and a lost report.
+- That whenever the old controller dies, the run either fails and leaves that file as it was, or succeeds in full. test/crash.py has it die at each step of one shift.
 - The old controller's entries and choices, that it's given the right rules and options, and that realigning it works.
 - Whole reports are compared with the model's on random shifts, with up to 40 lanes and 12 rules, with rushes and without. On one made-up shift of 20,000 bodies, the new choice has to have fewer breaches and less lateness than the old. With rushes added, it has to halve their bodies' wait.
 - The C code's handling of memory. test/memory.sh makes random calls of the module and its glue under the address, leak and undefined-behavior sanitizers. It's skipped if the C compiler doesn't have them.

@@ -183,6 +183,8 @@ pub fn run(shift: Shift, lead: Lead, ending: Ending = :drain) -> Outcome {
     fail ControllerFault { calls: outcome.calls, fault }
   }
 
+  controller.close()
+
   prove if ending == :drain and shift.capacities.size > 0 and leaves_no_hold(shift) {
     outcome.buffer.has_released_all()
   } by {
