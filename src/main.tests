@@ -325,6 +325,34 @@ test "wherever the disk fails, the handover changes just if the run succeeds" wi
   })
 }
 
+const refused_without_from = CommandResult {
+  exit_code: 2,
+  stderr: "lanes: h.hand: its bodies would be lost, so give --from or remove the file\n",
+}
+
+test "a shift that forgets --from is refused, and can then be run with it" with scenarios {
+  before = "calls 1\nleft A\nbody B in 1 due 2\nend\n"
+  input = "lanes 2\npaint C due 3\ncall\n"
+  with_tool(() => {
+    scenarios.write_file("h.hand", before)
+    expect run_command("--handover h.hand -", input: input) == refused_without_from
+    expect scenarios.read_file("h.hand") == before
+    expect run_command("--from h.hand --handover h.hand -", input: input) == CommandResult {
+      stdout: """
+        call 2: B from lane 1
+
+        released: 1 of 2
+        empty calls: 0
+        breaches: 0
+        late bodies: 0, by 0 calls in all
+        differing choices: 0, scoring 0 in all
+        handed over: 1
+
+        """,
+    }
+  })
+}
+
 test "a rushed body's lane goes first, though the score is negative" with scenarios {
   input = "lanes 2 2\npaint A due 1\npaint B due 2\npaint C due 3\npaint D due 4\nrush D\n"
   with_tool(() => {
