@@ -353,6 +353,56 @@ test "a shift that forgets --from is refused, and can then be run with it" with 
   })
 }
 
+// The parts of a line in a file that may be a handover, a damaged one or something else.
+table Indent | text: Str {
+  flush      | ""
+  blanks     | " \t"
+  comment    | "# "
+  other_word | "left "
+}
+
+table FirstWord | text: Str {
+  body          | "body"
+  longer        | "body#1"
+  capital       | "Body"
+  end           | "end"
+}
+
+table Rest | bytes: List<u8> {
+  nothing  | []
+  cr       | ['\r']
+  sound    | concat([" B in 1 due 2"])
+  bare_cr  | concat(["\tB waiting due 2 # seen\rend"])
+  not_text | [' ', 0xff, 0x1b, 0]
+}
+
+type Lines = List<(Indent, FirstWord, Rest)> where it.size <= 5
+
+test "whatever a file holds, it's kept just if it has a body line and there's no --from" (
+  lines: Lines,
+  has_byte_order_mark: Bool,
+) with scenarios {
+  var before = concat([if has_byte_order_mark { "\u{feff}" } else { "" }])
+  for at, (indent, word, rest) in lines {
+    if at > 0 { before.push('\n') }
+    before.append(concat([indent.text, word.text, rest.bytes]))
+  }
+
+  has_body = lines.any(line => line is (:flush | :blanks, :body, _))
+  with_tool(() => {
+    scenarios.write_file("other.hand", "calls 0\nend\n")
+    for from in ["", "--from other.hand "] {
+      scenarios.write_file("h.hand", before)
+      result = run_command("{from}--handover h.hand -", input: "lanes 1\ncall\n")
+      if has_body and from == "" {
+        expect result == refused_without_from and scenarios.read_file_bytes("h.hand") == before
+      } else {
+        expect result.exit_code == 0 and scenarios.read_file("h.hand") == "calls 1\nend\n"
+      }
+    }
+  })
+}
+
 test "a rushed body's lane goes first, though the score is negative" with scenarios {
   input = "lanes 2 2\npaint A due 1\npaint B due 2\npaint C due 3\npaint D due 4\nrush D\n"
   with_tool(() => {
