@@ -20,6 +20,7 @@
 12. A run that fails leaves the `--handover` file as it was, whenever the old controller dies.
 13. A release is marked as rushed exactly when its body was rushed before it left.
 14. Rushes change nothing in a run that has none, of its own or handed over.
+15. Without `--from`, `--handover` never replaces an ordinary file that has a line whose first word is `body`, even if it isn't a sound handover.
 
 ## Other rules
 - When the two choices differ, the new one is released and the old controller is realigned to it. `--lead old` does the reverse.
@@ -45,7 +46,7 @@
 - A handover's holds may be read in any order, and its `calls` needn't match its `left` lines. Whoever deletes a `left` line has to delete that body's other lines too.
 - A handed-over hold counts as given, so a shift that repeats it is refused.
 - Only the rushes of unreleased bodies are handed over, and they rank before the next shift's. In a handover, a repeated rush or one on a `left` body changes nothing, and one on an unlisted body is refused.
-- `--handover` replaces its file whatever that held, even if it's the shift's own file.
+- But for rule 15, `--handover` replaces its file whatever that held, even if it's the shift's own file, or has bodies and `--from` names another. A bad shift or a fault of the old controller is named before rule 15's refusal.
 - Runs that share a handover file don't take turns. Two at once can start from the same handover, and the last to finish replaces the other's.
 - If both files are bad, the first fault is named in this order: the shift's lanes and rules, the handover, the shift's events. A missing `end` is blamed on the line where the file ends.
 - The `--handover` file is replaced only after the report has been written. One that can't be opened gives no report, but a disk that fails later gives exit code 2 after the report.

@@ -96,6 +96,11 @@ fn rush_lines(buffer: Buffer, bodies: [Body]) -> List<Text> {
   rushed.map(body => rush_line(body))
 }
 
+// This doesn't parse the file, since a damaged handover may still be the only record of a body.
+pub fn has_body_line(input: [u8]) -> Bool {
+  lines_of(input).any(line => line.words().first() == "body".bytes)
+}
+
 pub data InvalidHandover { line_number: Size, problem: Problem }
 
 // The kinds of line, in the order that they have to come.

@@ -41,9 +41,9 @@ fn main() -> u8 {
     finished.ending == :drain or hand_over called
   }
 
-  claim every hand_over(_, _) returned code { result == code }
+  claim every hand_over(_, _, _) returned code { result == code }
 
-  claim before hand_over(given, _) {
+  claim before hand_over(given, _, _) {
     last shadow.run(_, _, _) returned finished
       and identical(given, finished)
       and given.ending == :hand_over
@@ -78,7 +78,9 @@ fn main() -> u8 {
     return io.report(3, "lanes: at call {e.calls}, the old controller {e.fault.message}")
   }
 
-  if options.handover is some(file) { return hand_over(outcome, file) }
+  if options.handover is some(file) {
+    return hand_over(outcome, file, has_from: options.from is not none)
+  }
 
   proof sizes_tell_if_all_left(outcome.buffer)
   Console.print(report.render(outcome))
@@ -88,9 +90,10 @@ fn main() -> u8 {
 fn read_if_given(file: cli.File?) -> List<u8>? { io.reader(try file?.path()).read_all() }
 
 data LostReport { cause: io.Error }
+data WouldLoseBodies {}
 
 // Prints the report, saves the handover and returns the exit code.
-fn hand_over(outcome: shadow.Outcome, file: cli.File) -> u8 {
+fn hand_over(outcome: shadow.Outcome, file: cli.File, has_from: Bool) -> u8 {
   // It succeeds only if the run's own calls and buffer were saved.
   claim if result == 0 { save_after(_, _, _) returned _ }
   claim before save_after(_, text, _) {
@@ -101,30 +104,36 @@ fn hand_over(outcome: shadow.Outcome, file: cli.File) -> u8 {
   calls = u32.of(outcome.calls)
     else return io.report(2, "lanes: {file}: a handover's calls can't pass 4294967295")
 
-  // The report goes out before the file is replaced, so that a run that loses its report can be
-  // made again from the same handover.
-  save_after(file, handover.render(calls, outcome.buffer), () => {
+  save_after(file, handover.render(calls, outcome.buffer), previous => {
+    if not has_from and previous is some(contents) and handover.has_body_line(contents) {
+      fail WouldLoseBodies {}
+    }
+
+    // The report goes out before the file is replaced, so that a run that loses its report can be
+    // made again from the same handover.
     io.write_stdout(report.render(outcome) + "\n") catch cause { fail LostReport { cause } }
   }) catch e {
     return match e {
       io.Error(cause) => io.report(2, "lanes: {cause}")
       LostReport(lost) => io.report(101, "lanes: {lost.cause}")
+      WouldLoseBodies(_) =>
+        io.report(2, "lanes: {file}: its bodies would be lost, so give --from or remove the file")
     }
   }
 
   0
 }
 
-// Opens a new version of the file, calls `first`, and then puts that version in its place. If any
-// of this fails, the file is left as it was.
-fn save_after(file: cli.File, text: Str, first: fn() fails LostReport) {
+// Opens a new version of the file, calls `first` with the old one, and then puts the new one in
+// its place. If any of this fails, the file is left as it was.
+fn save_after(file: cli.File, text: Str, first: fn([u8]?) fails LostReport | WouldLoseBodies) {
   claim if succeeds { io.save_with returned _ }
 
   var previous: List<u8>? = none, may_be_replaced = false
   io.save_with(file.path(), add => {
     previous = read_if_present(file)
     add(text)
-    first()
+    first(previous)
     may_be_replaced = true
   }) catch e {
     // A save can still fail after it has replaced the file, as it syncs the folder.

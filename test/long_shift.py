@@ -51,6 +51,7 @@ def chained_reports(lines, lead):
         if at + size < len(events):
             flags += ["--handover", "buffer.hand"]
         yield report_before_totals(header + events[at : at + size], *flags)
+    os.remove("buffer.hand")
 
 
 def checked_run(lines, lead):

@@ -28,11 +28,25 @@ test ! -s report
 cmp before kept/buffer
 test "$(ls -A kept)" = buffer
 
+# Nor does one that forgets --from, even through a link. A pipe isn't searched for bodies.
+ln -s kept/buffer link
+mkfifo pipe
+for name in kept/buffer link pipe; do
+  status=0
+  "$PROGRAM" --handover $name next > report || status=$?
+  test "$status" = 2
+  test ! -s report
+done
+cmp before kept/buffer
+test "$(ls -A kept)" = buffer
+"$PROGRAM" --handover /dev/null shift > report
+
 # Runs that hand over to one file at once leave the whole of one handover there.
+printf 'calls 0\nend\n' > empty
 runs=
 for body in A B C D; do
   printf 'lanes 1\npaint %s due 1\nhold %s seats\n' $body $body > $body.shift
-  "$PROGRAM" --handover kept/buffer $body.shift > $body.report &
+  "$PROGRAM" --from empty --handover kept/buffer $body.shift > $body.report &
   runs="$runs $!"
 done
 for run in $runs; do wait "$run"; done
