@@ -630,3 +630,42 @@ test "a rush that a hold delays is handed over, and ranks before the next shift'
     ]
   })
 }
+
+test "options that come by turns don't keep a rushed body that has both" with scenarios {
+  input = """
+    lanes 1 1 1
+    space sunroof 1 in 2
+    space towbar 1 in 2
+    paint A due 1 sunroof
+    call
+    paint X due 2 sunroof towbar
+    rush X
+    paint P due 1000
+    paint B0 due 2 towbar
+    call
+    paint B1 due 3 sunroof
+    call
+    paint B2 due 4 towbar
+    call
+    """
+  with_tool(() => {
+    expect run_command("-", input: input) == CommandResult {
+      stdout: """
+        call 1: A from lane 1
+        call 2: P from lane 2
+        call 3: X from lane 1, 1 call late, rushed
+        call 4: B0 from lane 3, 2 calls late
+          breach: B0 breaks towbar 1 in 2
+        call 5: B1 from lane 2, 2 calls late
+        call 6: B2 from lane 1, 2 calls late
+
+        released: 6 of 6
+        empty calls: 0
+        breaches: 1
+        late bodies: 4, by 7 calls in all
+        differing choices: 0, scoring 0 in all
+
+        """,
+    }
+  })
+}
