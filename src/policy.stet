@@ -81,6 +81,27 @@ fn rush_rank(buffer: Buffer, lane: Size) -> Size {
   earliest
 }
 
+// Whether this lane has a rush and its front isn't held.
+spec fn is_wanted(buffer: Buffer, lane: Size) -> Bool {
+  buffer.can_leave(lane) and has_any(buffer, lane, buffer.rushes)
+}
+
+spec fn is_wanted_first(buffer: Buffer, first: Size) -> Bool {
+  is_wanted(buffer, first) and every count in 0..=buffer.rushes.size {
+    every lane in 0..buffer.lanes.size {
+      if buffer.can_leave(lane) and has_any(buffer, lane, buffer.rushes[..count]) {
+        has_any(buffer, first, buffer.rushes[..count])
+      }
+    }
+  }
+}
+
+// How many different options the fronts of these lanes have in common.
+fn shared_options(buffer: Buffer, lane: Size, other: Size) -> Size {
+  others = buffer.lanes[other].bodies[0].options
+  Set.of(buffer.lanes[lane].bodies[0].options).count(option => others.has(option))
+}
+
 // The allowed lane with the earliest rush, or else with the best score. In a tie, the body that was
 // painted first goes.
 pub fn choose(buffer: Buffer, call: Size) -> Size? {
@@ -99,8 +120,22 @@ pub fn choose(buffer: Buffer, call: Size) -> Size? {
     }
   }
 
+  // While spacing keeps every rush back, the choice is as little in the first one's way as it can
+  // be, and points only break a tie.
+  spec has_rush = any lane in 0..buffer.lanes.size { is_wanted(buffer, lane) }
+  claim if result is some(chosen) and has_rush and not is_wanted(buffer, chosen) {
+    any wanted in 0..buffer.lanes.size {
+      is_wanted_first(buffer, wanted) and every lane in 0..buffer.lanes.size {
+        if buffer.may_release(lane) {
+          (shared_options(buffer, chosen, wanted), -score(buffer, chosen, call).total())
+            <= (shared_options(buffer, lane, wanted), -score(buffer, lane, call).total())
+        }
+      }
+    }
+  }
+
   // Only a rush can outweigh the points.
-  claim if result is some(chosen) and not has_any(buffer, chosen, buffer.rushes) {
+  claim if result is some(chosen) and not has_rush {
     every lane in 0..buffer.lanes.size {
       if buffer.may_release(lane) {
         score(buffer, lane, call).total() <= score(buffer, chosen, call).total()

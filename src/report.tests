@@ -87,7 +87,17 @@ fn Plant.answer(edit self) {
     by_age.filter(lane => @lanes[lane].any(car => car.serial == serial))
   })
 
-  new_lane = wanted.first() else by_age.sorted_by(lane => -@points(lane).sum())[0]
+  kept_back = @rushed.flat_map(serial => {
+    available.filter(lane => @lanes[lane].any(car => car.serial == serial))
+  })
+
+  var ranked = by_age.sorted_by(lane => -@points(lane).sum())
+  if kept_back.first() is some(first) {
+    needed = options.filter(option => @lanes[first][0].options.has(option))
+    ranked.sort_by(lane => needed.count(option => @lanes[lane][0].options.has(option)))
+  }
+
+  new_lane = wanted.first() else ranked[0]
   chosen = if @old_leads { old_lane } else { new_lane }
 
   car = copy @lanes[chosen][0]
