@@ -21,11 +21,13 @@
 13. A release is marked as rushed exactly when its body was rushed before it left.
 14. Rushes change nothing in a run that has none, of its own or handed over.
 15. Without `--from`, `--handover` never replaces an ordinary file that has a line whose first word is `body`, even if it isn't a sound handover.
+16. Making way for a rush never releases a held body or makes a needless breach.
 
 ## Other rules
 - When the two choices differ, the new one is released and the old controller is realigned to it. `--lead old` does the reverse.
 - The weights are those in README.md, even where they accept more lateness for fewer breaches.
 - Of the lanes that rules 2 and 4 allow, the new controller chooses the one with the body that was rushed first, whatever the points. A waiting body's rush counts once it's in a lane, but ranks from its first `rush` line.
+- If none of those lanes has a rush, it makes way for the earliest rush in a lane whose front isn't held, as README.md says. Every shared option counts, even one whose rule isn't what keeps that front back. No way is made for a waiting body.
 - A rush earns no points, and changes neither lane entry nor the old controller's choice.
 - Each rush on a body that has already left is reported as too late, even if it was rushed before. It isn't an error.
 - A spacing rule counts released bodies, so an empty call never excuses two sunroofs in a row.

@@ -14,7 +14,7 @@ The report begins like this, and ends with totals:
       differs: new B, old A, score +18 (spacing +10, lateness +3, holds +5)
     call 2: E from lane 3, 1 call late
 
-A score uses the new policy's own weights, so it says why the two differ, and not which is better. It's negative only if a rush decided the new choice, since a rush earns no points, or if the old choice is a breach that could have been avoided. To judge them, run the shift again with the old choice released, and compare the breaches and lateness:
+A score uses the new policy's own weights, so it says why the two differ, and not which is better. It's negative only if a rush, or making way for one, decided the new choice, since a rush earns no points, or if the old choice is a breach that could have been avoided. To judge them, run the shift again with the old choice released, and compare the breaches and lateness:
 
     tmp/main --lead old examples/short.shift
 
@@ -43,7 +43,8 @@ From `rush D` until D has left, the new controller chooses D's lane, whatever th
     call 2: D from lane 2, rushed
 
 - Of several rushed bodies in lanes, the one that was rushed first decides. Rushing a body again changes nothing.
-- **A rush never overrides a hold or a spacing rule.** Its lane is passed over while the front body is held, or would break a rule when another available front wouldn't. The next rush then decides, or else the points.
+- **A rush never overrides a hold or a spacing rule.** Its lane is passed over while the front body is held, or would break a rule when another available front wouldn't. The next rush then decides.
+- If no allowed lane has a rush, the new controller makes way for the earliest rush in a lane whose front isn't held. It chooses the allowed lane whose front shares the fewest different options with that lane's front. This can cost lateness and later breaches, and **it still sets no limit on a wait.**
 - A waiting body keeps its turn, and its rush counts once it's in a lane.
 - A rush on a body that has left is reported, as `too late: D left before its rush`, and isn't an error.
 - The old controller knows nothing of rushes, so they move nothing under `--lead old`.
@@ -92,7 +93,7 @@ Without `--from`, a FILE that has a line whose first word is `body` isn't replac
 ## The two controllers
 **The old one** puts a body in the first lane with room that ends in the same options, or else in the shortest lane with room. Of the front bodies that aren't held, it releases the oldest that keeps every rule, or else the oldest.
 
-**The new one** also takes a body that keeps every rule if there is one. Among those that it may take, the one whose lane has the earliest rush goes. If none has a rush, the most points win, and the oldest in a tie.
+**The new one** also takes a body that keeps every rule if there is one. Among those that it may take, the one whose lane has the earliest rush goes. If none has a rush, it makes way for one that a spacing rule keeps back. After that the most points win, and the oldest in a tie.
 - **Spacing:** +10 for each rule on the body's options that it keeps, so that options don't pile up, and -30 for each that it breaks.
 - **Lateness:** how many calls late the lane's most pressing body would be if this lane had every call. It's negative if there's time to spare. Bodies at or behind a hold don't count.
 - **Holds:** -5 if the lane has a held body, since the room that's made would trap a new body behind it.
@@ -107,7 +108,7 @@ Of the releases:
 - A run that finishes without handing over has gone on until no body can leave or enter. If every missing part has come, each of the shift's bodies has then been released exactly once.
 - A call goes empty only when no body can leave, and no empty call is added to the shift's own.
 - A spacing rule is broken only when every available front body would break one. Every release is recorded, with exactly the rules that it broke.
-- Of the lanes that the holds and spacing rules allow, the new controller chooses the one with the earliest rush. If none has a rush, it chooses one with the most points. Nothing limits how long a body waits, even a rushed one.
+- Of the lanes that the holds and spacing rules allow, the new controller chooses the one with the earliest rush. If none has a rush but another lane with a free front does, it chooses one whose front shares the fewest options with the front of the earliest such lane, and of those one with the most points. Otherwise it chooses one with the most points. Nothing limits how long a body waits, even a rushed one.
 - A release is marked as rushed, and its line ends with `, rushed`, exactly when the handover or the shift rushed its body before that call.
 - A difference is recorded exactly when the two controllers choose different lanes. It has both bodies, and the new choice's points less the old one's, in the state before the release.
 
@@ -121,14 +122,14 @@ Of a handover:
 - Its handover has the run's calls, and a line for each body that left, in order. It has a line for each other body too, and for that body's missing parts and its rush. Only its last line begins with `end`.
 - A handover is accepted only if it has an `end` line. The shift then starts with every body, hold and rush that it lists. Each body is there once, released or not as the handover says.
 
-The proofs stop at the shift's parser, at splitting a file into lines and words, at the C code, at how points are worked out, and at what each line says, such as the name, lane or score in it. They don't show that a run finishes, since the C code may crash, hang or be refused for a fault.
+The proofs stop at the shift's parser, at splitting a file into lines and words, at the C code, at how points and shared options are counted, and at what each line says, such as the name, lane or score in it. They don't show that a run finishes, since the C code may crash, hang or be refused for a fault.
 
 **Checked on every call,** since nothing is proved about the C code:
 - The old controller's lanes, holds and recent releases match the command's just before each choice. It's proved that this check is never skipped, and that it compares all three.
 - Its entries go to a lane with room, and its choice is an available front body. When it leads, its choice is also checked for a needless breach.
 
 **Only tested:**
-- Reading the shift and `--lead`, the points and their ties, that a run finishes, and the report's wording, order, totals, empty calls, late holds, late rushes and stranded bodies.
+- Reading the shift and `--lead`, the points and their ties, counting shared options, that a run finishes, and the report's wording, order, totals, empty calls, late holds, late rushes and stranded bodies.
 - That cutting a shift and handing over changes only the totals. Random shifts are cut at some or all of their events, and one of 20,000 bodies is cut into twenty.
 - That a handover keeps each body's lane, place in that lane, due call and options, the count of calls, and the order of releases and of rushes. So spacing and the ranking of rushes across a handover rest on tests. Random chains of shifts, whose lanes, rules and lead change, are compared with a plain model.
 - That writing or reading a handover adds no body, hold or rush, and that a bad handover is refused for faults other than a missing `end`.

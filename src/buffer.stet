@@ -240,6 +240,12 @@ pub fn Buffer.is_available(self, lane: Size) -> Bool {
   lane < @lanes.size and @lanes[lane].bodies.first() is some(front) and not @is_held(front.number)
 }
 
+pub fn Buffer.available_lanes(self) -> List<Size> {
+  claim every lane: Size { result.has(lane) == @can_leave(lane) }
+
+  List.filled_by(@lanes.size, lane => Size(lane)).filter(lane => @is_available(lane))
+}
+
 // The rules that this lane's front body would break if it left now.
 pub fn Buffer.breaches(self, lane: Size) -> List<Rule> {
   claim result.is_empty() == not @would_break(lane)
@@ -265,7 +271,7 @@ pub fn Buffer.candidates(self) -> List<Size> {
   claim every lane: Size { result.has(lane) == @may_release(lane) }
   claim result.is_empty() == @none_can_leave()
 
-  available = List.filled_by(@lanes.size, lane => Size(lane)).filter(lane => @is_available(lane))
+  available = @available_lanes()
   clean = available.filter(lane => @breaches(lane).is_empty())
   if clean.is_empty() { available } else { clean }
 }

@@ -669,3 +669,78 @@ test "options that come by turns don't keep a rushed body that has both" with sc
     }
   })
 }
+
+test "way is made for the earliest rush whose lane's front isn't held" with scenarios {
+  before = """
+    calls 1
+    left A sunroof
+    body H in 1 due 9 hybrid
+    body F in 2 due 9 sunroof towbar
+    body X in 2 due 9 hybrid
+    body T in 3 due 5 towbar
+    body U in 4 due 8 hybrid
+    body V in 5 due 7 hybrid
+    hold H seats
+    rush H
+    rush X
+    end
+    """
+  input = """
+    lanes 1 2 1 1 1
+    space sunroof 1 in 2
+    space towbar 1 in 2
+    space hybrid 1 in 2
+    call
+    call
+    call
+    """
+  with_tool(() => {
+    scenarios.write_file("h.hand", before)
+    expect run_command("--from h.hand --handover h.hand -", input: input) == CommandResult {
+      stdout: """
+        call 2: V from lane 5
+          differs: new V, old T, score -2 (spacing 0, lateness -2, holds 0)
+        call 3: F from lane 2
+        call 4: X from lane 2, rushed
+
+        released: 3 of 6
+        empty calls: 0
+        breaches: 0
+        late bodies: 0, by 0 calls in all
+        differing choices: 1, scoring -2 in all
+        handed over: 3
+
+        """,
+    }
+  })
+}
+
+test "way is made by the fewest shared options, even if that's still one" with scenarios {
+  before = """
+    calls 1
+    left A sunroof hybrid
+    body X in 1 due 4 sunroof towbar
+    body U in 2 due 3 hybrid
+    body T in 3 due 2 towbar
+    rush X
+    end
+    """
+  input = "lanes 1 1 1\nspace sunroof 1 in 2\nspace towbar 1 in 2\nspace hybrid 1 in 2\n"
+  with_tool(() => {
+    scenarios.write_file("h.hand", before)
+    expect run_command("--from h.hand -", input: input) == CommandResult {
+      stdout: """
+        call 2: T from lane 3
+        call 3: U from lane 2
+        call 4: X from lane 1, rushed
+
+        released: 3 of 3
+        empty calls: 0
+        breaches: 0
+        late bodies: 0, by 0 calls in all
+        differing choices: 0, scoring 0 in all
+
+        """,
+    }
+  })
+}

@@ -81,6 +81,12 @@ fn rush_rank(buffer: Buffer, lane: Size) -> Size {
   earliest
 }
 
+// The one of these lanes that has the earliest rush, if any has a rush.
+fn first_rushed(buffer: Buffer, lanes: [Size]) -> Size? {
+  first = try lanes.min_by(lane => rush_rank(buffer, lane))
+  if rush_rank(buffer, first) < buffer.rushes.size { first } else { none }
+}
+
 // Whether this lane has a rush and its front isn't held.
 spec fn is_wanted(buffer: Buffer, lane: Size) -> Bool {
   buffer.can_leave(lane) and has_any(buffer, lane, buffer.rushes)
@@ -102,8 +108,8 @@ fn shared_options(buffer: Buffer, lane: Size, other: Size) -> Size {
   Set.of(buffer.lanes[lane].bodies[0].options).count(option => others.has(option))
 }
 
-// The allowed lane with the earliest rush, or else with the best score. In a tie, the body that was
-// painted first goes.
+// The allowed lane with the earliest rush, or else the one that's least in the way of a rush that
+// spacing keeps back. After that the best score goes, and then the body that was painted first.
 pub fn choose(buffer: Buffer, call: Size) -> Size? {
   claim if result is some(lane) { buffer.may_release(lane) }
   claim (result is none) == buffer.none_can_leave()
@@ -143,8 +149,14 @@ pub fn choose(buffer: Buffer, call: Size) -> Size? {
     }
   }
 
-  buffer.candidates().min_by(lane => {
+  allowed = buffer.candidates()
+  wanted = first_rushed(buffer, buffer.available_lanes())
+  prove if wanted is some(lane) { is_wanted_first(buffer, lane) } else { not has_rush }
+  if wanted is not none and first_rushed(buffer, allowed) is some(lane) { return lane }
+
+  allowed.min_by(lane => {
+    in_the_way = if wanted is some(other) { shared_options(buffer, lane, other) } else { 0 }
     points = score(buffer, lane, call).total()
-    (rush_rank(buffer, lane), -points, buffer.lanes[lane].bodies[0].number)
+    (in_the_way, -points, buffer.lanes[lane].bodies[0].number)
   })
 }

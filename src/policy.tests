@@ -1,4 +1,5 @@
 import ./helpers { buffer_of }
+import ./spacing { Body }
 
 // The order in which the policy empties these lanes, as far as it can, after the bodies that are
 // named in `rushed` have been rushed in turn.
@@ -73,6 +74,33 @@ test "the free bodies ahead of a held and rushed one still go first" {
 test "a rush waits for a spacing rule, unless every front would break one" {
   expect order(["aS bS c", "d:1 e:1 f:1", "g"], "c g") == "aS g d bS c e f"
   expect order(["aS bS", "cS:1"], "bS") == "aS bS cS"
+}
+
+test "way is made for the front of a rushed lane, whatever the points" {
+  expect order(["aS bST", "cT:0", "d:4294967295 e:4294967295"], "bST") == "aS d e bST cT"
+  expect order(["aS bST x", "cT:0", "d:4294967295 e"], "x") == "aS d e bST x cT"
+}
+
+test "of the bodies that make way alike, the most points go, and then the oldest" {
+  expect order(["aS bST", "cT:0", "d", "e", "f:9"], "bST") == "aS f d bST e cT"
+}
+
+test "making way releases no held body, and makes no needless breach" {
+  expect order(["aS bST", "cH", "dS:0", "eT"], "bST") == "aS eT bST dS"
+}
+
+test "no way is made for a rush in a lane whose front is held" {
+  expect order(["aHT", "bT", "c"], "aHT") == "bT c"
+}
+
+test "an option that's written twice is shared once" {
+  var buffer = buffer_of(["", ""])
+  for number in 0..2 {
+    buffer.paint(Body { number, name: "{number}", due: 1, options: ["towbar", "towbar"] })
+    buffer.enter(number)
+  }
+
+  expect shared_options(buffer, 0, 1) == 1
 }
 
 test "a rush earns no points" {
