@@ -159,6 +159,12 @@ fn Plant.finish(edit self, ending: Ending) -> Text {
   lines.push("empty calls: {@call - @calls_before - released}")
   lines.push("breaches: {@breaches}")
   lines.push("late bodies: {@lateness.size}, by {calls(@lateness.sum())} in all")
+
+  overdue = @unreleased().map(car => @call + 1 - car.due).filter(late => late > 0)
+  if overdue.size > 0 {
+    lines.push("overdue bodies: {overdue.size}, by at least {calls(overdue.sum())} in all")
+  }
+
   lines.push("differing choices: {@gains.size}, scoring {with_sign(@gains.sum())} in all")
   if ending == :hand_over { lines.push("handed over: {@unreleased().size}") }
   lines.join("\n")
@@ -303,6 +309,33 @@ test "a large number is printed as plain digits" {
 fn run_from(from: Str, text: Str, lead: Lead, ending: Ending) -> (Text, Text) {
   outcome = shadow.run(shift.parse(text, from.bytes), lead, ending)
   (render(outcome), handover.render(u32(outcome.calls), outcome.buffer))
+}
+
+// The bodies and the calls in a line of the totals, which are 0 if it's left out.
+fn total_of(report: Str, label: Str) -> List<Int> {
+  line = report.split('\n').first_where(found => found.starts_with(label)) else return [0, 0]
+  line.words().filter_map(word => word.trim_suffix(",").to_int())
+}
+
+test "each body that missed its due call counts once, as late or overdue" (
+  seed: u64,
+  lead: Lead,
+  ending: Ending,
+) {
+  (text, _) = random_shift(seed, lead == :old, small)
+  outcome = shadow.run(shift.parse(text), lead, ending)
+  report = render(outcome)
+
+  // For each body, the calls from its due one on that ended with assembly still waiting for it.
+  answers = ["call 0"] + report.lines().filter(line => line.starts_with("call "))
+  missed = outcome.buffer.painted.map(body => {
+    arrival = answers.find_where(line => line.contains(": {body.name} from")) else answers.size
+    max(arrival - Int(body.due), 0)
+  })
+
+  (late, overdue) = (total_of(report, "late bodies:"), total_of(report, "overdue bodies:"))
+  expect late[0] + overdue[0] == missed.count(count => count > 0)
+  expect late[1] + overdue[1] == missed.sum()
 }
 
 fn before_totals(report: Str) -> Text {
