@@ -22,6 +22,7 @@
 14. Rushes change nothing in a run that has none, of its own or handed over.
 15. Without `--from`, `--handover` never replaces an ordinary file that has a line whose first word is `body`, even if it isn't a sound handover.
 16. Making way for a rush never releases a held body or makes a needless breach.
+17. Each of a run's bodies that missed its due call counts once, as late or overdue.
 
 ## Other rules
 - When the two choices differ, the new one is released and the old controller is realigned to it. `--lead old` does the reverse.
@@ -36,7 +37,8 @@
 - An old choice that's a needless breach is only scored when the new controller leads. With `--lead old` it stops the run.
 - A crash of the old controller exits with 101 and no report, even as it's shut down, and a hang has no time limit. Once it has been shut down, the death of its process doesn't fail the run.
 - A shift has no end mark, so one that's cut short may be run as a shorter shift.
-- Time is counted in calls, from 1 or on from a handover's `calls`, and an empty call counts. Lateness totals cover only released bodies.
+- Time is counted in calls, from 1 or on from a handover's `calls`, and an empty call counts.
+- A body that's handed over overdue counts again in the next run's totals, from its due call.
 - A breach belongs to the body with the option that overfills a window. A body that breaks two rules makes two breaches.
 - A body that's missing several parts is held until the last one comes. It may be held while it waits for a lane, and still enters one.
 - Waiting bodies enter in the order of painting, as soon as there's room.

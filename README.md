@@ -14,9 +14,13 @@ The report begins like this, and ends with totals:
       differs: new B, old A, score +18 (spacing +10, lateness +3, holds +5)
     call 2: E from lane 3, 1 call late
 
-A score uses the new policy's own weights, so it says why the two differ, and not which is better. It's negative only if a rush, or making way for one, decided the new choice, since a rush earns no points, or if the old choice is a breach that could have been avoided. To judge them, run the shift again with the old choice released, and compare the breaches and lateness:
+A score uses the new policy's own weights, so it says why the two differ, and not which is better. It's negative only if a rush, or making way for one, decided the new choice, since a rush earns no points, or if the old choice is a breach that could have been avoided. To judge them, run the shift again with the old choice released, and compare the breaches and the late and overdue bodies:
 
     tmp/main --lead old examples/short.shift
+
+`late bodies` counts those that were released. One that's stranded or handed over is overdue if it would be late at the next call, and by that much. If there are any, this line follows:
+
+    overdue bodies: 1, by at least 900 calls in all
 
 It exits with 0 if every body was released or handed over, 1 if holds stranded some, 2 for a bad command line, shift or handover, a handover that can't be written or C code that can't start, and 3 if the old controller's answer was refused. It exits with 101 if the C code crashes or returns a number that can't be a lane or a body, such as -2, or if the report can't be written. If the C code hangs, so does the command.
 
@@ -114,6 +118,7 @@ Of the releases:
 
 Of the report:
 - It has a line for each release, breach and differing choice, and no extra breach or difference.
+- The bodies that it finds overdue are just the unreleased ones whose due call has passed, each once. Adding up the late and overdue totals is only tested.
 - A run that finishes without handing over prints that report. It exits with 0 if every body was released, and with 1 if not.
 
 Of a handover:

@@ -1,6 +1,6 @@
 // Words a shift's outcome: a line for each thing that happened, and then the totals. People count
 // lanes from 1.
-import ./buffer { Buffer }
+import ./buffer { Buffer, copies }
 import ./shadow { Delivery, Difference, Outcome, deliveries_in }
 import ./spacing { Body, Rule }
 
@@ -70,6 +70,38 @@ pub fn report_lines(outcome: Outcome) -> List<Text> {
 }
 
 fn calls_late(delivery: Delivery) -> Int { max(delivery.call - Int(delivery.release.body.due), 0) }
+
+// The unreleased bodies that would be late at the next call.
+fn overdue_bodies(buffer: Buffer, calls: Size) -> List<Body> {
+  // A body whose due call has passed has either left or is here once, and no other is here.
+  claim every body in buffer.painted {
+    copies(result, body.number)
+      == if body.due <= calls { 1 - copies(buffer.released, body.number) } else { 0 }
+  }
+
+  var found = due_by(buffer.waiting(), calls)
+  for at, lane in buffer.lanes {
+    invariant every body in buffer.painted {
+      seen = Int(body.number >= buffer.entered)
+        + buffer.lanes[..at].sum(done => copies(done.bodies, body.number))
+      copies(found, body.number) == if body.due <= calls { seen } else { 0 }
+    }
+
+    found.append(due_by(lane.bodies, calls))
+  }
+
+  found
+}
+
+fn due_by(bodies: [Body], call: Size) -> List<Body> {
+  claim every body: Body {
+    if every other in bodies { other.number != body.number or other == body } {
+      copies(result, body.number) == if body.due <= call { copies(bodies, body.number) } else { 0 }
+    }
+  }
+
+  bodies.filter(body => body.due <= call)
+}
 
 // `with_noun` would put commas in a large number, which a script that reads the report could
 // misread.
@@ -158,8 +190,16 @@ fn total_lines(outcome: Outcome, deliveries: [Delivery]) -> List<Text> {
     "empty calls: {outcome.steps.count(step => step is :empty_call(_))}",
     "breaches: {deliveries.sum(delivery => delivery.release.breaches.size)}",
     "late bodies: {late_bodies}, by {count_of_calls(late_calls)} in all",
-    "differing choices: {gains.size}, scoring {signed(gains.sum(gain => gain.total()))} in all",
   ]
+
+  overdue = overdue_bodies(outcome.buffer, outcome.calls)
+  if not overdue.is_empty() {
+    missed = overdue.sum(body => outcome.calls + 1 - Int(body.due))
+    lines.push("overdue bodies: {overdue.size}, by at least {count_of_calls(missed)} in all")
+  }
+
+  score = gains.sum(gain => gain.total())
+  lines.push("differing choices: {gains.size}, scoring {signed(score)} in all")
 
   if outcome.ending == :hand_over {
     lines.push("handed over: {outcome.buffer.painted.size - outcome.buffer.released.size}")
