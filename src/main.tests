@@ -156,6 +156,7 @@ test "a shift starts from where someone who walked the lanes found the bodies" w
         differing choices: 1, scoring +6 in all
 
         """,
+      stderr: "lanes: walked.hand: line 4: warning: no rule names the option towbar\n",
     }
   })
 }
@@ -798,6 +799,28 @@ test "a stranded body is overdue only if it would be late at the next call" with
         differing choices: 0, scoring 0 in all
 
         """,
+    }
+  })
+}
+
+test "a misspelled option on a body that has just left is warned of" with scenarios {
+  before = "calls 1\nleft P sunrof\nbody A in 1 due 2 sunroof\nbody B in 2 due 3\nend\n"
+  input = "lanes 1 1\nspace sunroof 1 in 2\n"
+  with_tool(() => {
+    scenarios.write_file("h.hand", before)
+    expect run_command("--from h.hand -", input: input) == CommandResult {
+      stdout: """
+        call 2: A from lane 1
+        call 3: B from lane 2
+
+        released: 2 of 2
+        empty calls: 0
+        breaches: 0
+        late bodies: 0, by 0 calls in all
+        differing choices: 0, scoring 0 in all
+
+        """,
+      stderr: "lanes: h.hand: line 2: warning: no rule names the option sunrof\n",
     }
   })
 }
