@@ -824,3 +824,43 @@ test "a misspelled option on a body that has just left is warned of" with scenar
     }
   })
 }
+
+type Fitting = sunroof | towbar | sunrof
+type Window = Int where 2 <= it <= 6
+type Fittings = List<Fitting> where it.size <= 4
+data Left { fittings: Fittings, follows_comment: Bool }
+type Lefts = List<Left> where it.size <= 8
+
+test "just the unnamed options that share a window with the next release are warned of, once a line" (
+  lefts: Lefts,
+  sunroofs: Window?,
+  towbars: Window?,
+  hands_over: Bool,
+) with scenarios {
+  var rules = List<(Fitting, Window)>()
+  if sunroofs is some(window) { rules.push((:sunroof, window)) }
+  if towbars is some(window) { rules.push((:towbar, window)) }
+  input = "lanes 1\n" + rules.map(rule => "space {rule.0.name} 1 in {rule.1}\n").join("")
+
+  var lines: List<Text> = ["calls 9"], warnings = List<Text>()
+  for at, left in lefts {
+    if left.follows_comment { lines.append(["", "# left X hybrid"]) }
+    lines.push("left B{at} {left.fittings.map(fitting => fitting.name).join(" ")} # seen")
+
+    is_in_window = rules.any(rule => at + rule.1 > lefts.size)
+    for fitting in left.fittings {
+      if is_in_window and rules.all(rule => rule.0 != fitting) {
+        warnings.push_unique(
+          "lanes: h.hand: line {lines.size}: warning: no rule names the option {fitting.name}\n"
+        )
+      }
+    }
+  }
+
+  with_tool(() => {
+    scenarios.write_file("h.hand", lines.join("\n") + "\nbody A in 1 due 10\nend\n")
+    flags = if hands_over { "--from h.hand --handover next.hand" } else { "--from h.hand" }
+    result = run_command("{flags} -", input: input)
+    expect result.exit_code == 0 and result.stderr == warnings.join("")
+  })
+}
