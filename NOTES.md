@@ -48,6 +48,7 @@
 - A shift's numbers go up to 4294967295. A capacity is at least 1, and a rule's limit is at least 1 and less than its window.
 - A fault of the old controller stops the run, with no report.
 - A handover's holds may be read in any order, and its `calls` needn't match its `left` lines. Whoever deletes a `left` line has to delete that body's other lines too.
+- An option that's repeated on one `left` line is warned of once. Nothing is warned of if the shift or its handover is bad.
 - A handed-over hold counts as given, so a shift that repeats it is refused.
 - Only the rushes of unreleased bodies are handed over, and they rank before the next shift's. In a handover, a repeated rush or one on a `left` body changes nothing, and one on an unlisted body is refused.
 - But for rule 15, `--handover` replaces its file whatever that held, even if it's the shift's own file, or has bodies and `--from` names another. A bad shift or a fault of the old controller is named before rule 15's refusal.

@@ -94,6 +94,10 @@ A shift still gives its own lanes and rules. They may differ from the last shift
 
 Without `--from`, a FILE that has a line whose first word is `body` isn't replaced, since its bodies would be lost. The run exits with 2 and no report. Give `--from`, or remove the file to start with empty lanes.
 
+A `left` line may have an option that no rule names, but a misspelled one could hide a breach. So each is warned of on standard error, if it's on one of the last W − 1 `left` lines, where W is the shift's longest window. The report and exit code stay the same, and a shift with no rules gets no warning.
+
+    lanes: buffer.hand: line 2: warning: no rule names the option sunrof
+
 ## The two controllers
 **The old one** puts a body in the first lane with room that ends in the same options, or else in the shortest lane with room. Of the front bodies that aren't held, it releases the oldest that keeps every rule, or else the oldest.
 
@@ -138,6 +142,7 @@ The proofs stop at the shift's parser, at splitting a file into lines and words,
 - That cutting a shift and handing over changes only the totals. Random shifts are cut at some or all of their events, and one of 20,000 bodies is cut into twenty.
 - That a handover keeps each body's lane, place in that lane, due call and options, the count of calls, and the order of releases and of rushes. So spacing and the ranking of rushes across a handover rest on tests. Random chains of shifts, whose lanes, rules and lead change, are compared with a plain model.
 - That writing or reading a handover adds no body, hold or rush, and that a bad handover is refused for faults other than a missing `end`.
+- The warnings of options that no rule names.
 - Reading the two flags, refusing to replace a file's bodies without `--from`, getting the handover's text to and from their files, and printing the report of a run that hands over.
 - That the file is replaced whole or not at all, through kills, power cuts, a failing disk and a lost report.
 - That whenever the old controller dies, the run either fails and leaves that file as it was, or succeeds in full. test/crash.py has it die at each step of one shift.

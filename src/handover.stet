@@ -1,9 +1,13 @@
 // The buffer as one shift leaves it for the next, and the file that carries it.
 import ./buffer { Buffer, Capacity, Standing }
-import ./spacing { Body, Rule }
+import ./spacing { Body, Rule, longest_window, names_option }
 import ./syntax { Problem, lines_of, parse_number, parse_options, words_of }
 
-pub data Handover { calls: u32, buffer: Buffer }
+// An option that no rule names, on a body that left lately enough to count in a window. It may be
+// misspelled, or its rule may have been dropped.
+pub data UnnamedOption { line_number: Size, option: Text }
+
+pub data Handover { calls: u32, buffer: Buffer, unnamed_options: List<UnnamedOption> = [] }
 
 // What a shift starts from if nothing is handed over.
 pub fn Handover.empty(capacities: [Capacity], rules: [Rule]) -> Handover {
@@ -179,6 +183,7 @@ pub fn parse(input: [u8], capacities: [Capacity], rules: [Rule]) -> Handover {
   }
 
   var parser = Parser { handover: Handover.empty(capacities, rules) }
+  var left_line_numbers = List<Size>()
   lines = lines_of(input)
   for at, line in lines {
     invariant every done in lines[..at] {
@@ -188,13 +193,24 @@ pub fn parse(input: [u8], capacities: [Capacity], rules: [Rule]) -> Handover {
     parser.add(words_of(line)) catch problem {
       fail InvalidHandover { line_number: at + 1, problem }
     }
+
+    has_added_left = parser.handover.buffer.released.size > left_line_numbers.size
+    if has_added_left { left_line_numbers.push(at + 1) }
   }
 
   if parser.latest != :end {
     fail InvalidHandover { line_number: lines.size, problem: :no_end }
   }
 
+  parser.handover.unnamed_options = unnamed_options(parser.handover.buffer, left_line_numbers)
   parser.handover
+}
+
+fn unnamed_options(buffer: Buffer, line_numbers: [Size]) -> List<UnnamedOption> {
+  buffer.released.last_items(longest_window(buffer.rules) - 1).flat_map(body => {
+    unnamed = Set.of(body.options.filter(option => not names_option(buffer.rules, option)))
+    unnamed.map(option => UnnamedOption { line_number: line_numbers[body.number], option })
+  })
 }
 
 fn Keyword.may_follow(self, previous: Keyword?) -> Bool {

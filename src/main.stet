@@ -73,6 +73,8 @@ fn main() -> u8 {
     }
   }
 
+  if options.from is some(file) { warn_of(parsed.start.unnamed_options, file) }
+
   ending: shadow.Ending = if options.handover is none { :drain } else { :hand_over }
   outcome = shadow.run(parsed, options.lead, ending) catch e {
     return io.report(3, "lanes: at call {e.calls}, the old controller {e.fault.message}")
@@ -88,6 +90,14 @@ fn main() -> u8 {
 }
 
 fn read_if_given(file: cli.File?) -> List<u8>? { io.reader(try file?.path()).read_all() }
+
+fn warn_of(unnamed: [handover.UnnamedOption], file: cli.File) {
+  for found in unnamed {
+    Log.line(
+      "lanes: {file}: line {found.line_number}: warning: no rule names the option {found.option}"
+    )
+  }
+}
 
 data LostReport { cause: io.Error }
 data WouldLoseBodies {}

@@ -7,7 +7,7 @@ import ./shift {
   Event, Hold, Shift, before_call, bodies_in, call_follows_its_past, calls_in, is_missing,
   rushes_in,
 }
-import ./spacing { Body, ends_in_breach }
+import ./spacing { Body, ends_in_breach, longest_window }
 
 // Whose choice is released. The other controller is realigned to it.
 pub type Lead = new | old
@@ -273,7 +273,7 @@ fn rules_on(buffer: Buffer, body: Body) -> List<Size> {
 
 // The releases that the old controller should remember.
 fn recent_releases(buffer: Buffer) -> [Body] {
-  buffer.released.last_items(buffer.rules.map(rule => rule.window).max() else 1)
+  buffer.released.last_items(longest_window(buffer.rules))
 }
 
 fn slot_of(buffer: Buffer, body: Body) -> Slot {

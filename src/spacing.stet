@@ -10,6 +10,11 @@ pub data Body {
 // At most `limit` of any `window` bodies in a row may have the option.
 pub data Rule { option: Text, limit: u32, window: u32 } where 1 <= limit < window
 
+// With no rules, a body shares a window with no other.
+pub fn longest_window(rules: [Rule]) -> u32 { rules.map(rule => rule.window).max() else 1 }
+
+pub fn names_option(rules: [Rule], option: Str) -> Bool { rules.any(rule => rule.option == option) }
+
 // Whether the last body of `sequence` breaks the rule: it has the option, and the window that ends
 // with it holds too many that do. A body without the option is never to blame for a full window.
 pub spec fn ends_in_breach(sequence: [Body], rule: Rule) -> Bool {

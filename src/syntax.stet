@@ -1,5 +1,5 @@
 // How the command's files are split into lines, words and numbers, and why a line may be refused.
-import ./spacing { Rule }
+import ./spacing { Rule, names_option }
 
 pub table Problem | message: LogLine {
   not_text        | "the line isn't printable UTF-8"
@@ -65,6 +65,6 @@ pub fn parse_number(word: Str) -> u32? { u32.of(try word.to_u64()) }
 
 // The options of a body that has yet to leave. A misspelled one would slip past its rule.
 pub fn parse_options(words: [Str], rules: [Rule]) -> List<Text> {
-  if not words.all(word => rules.any(rule => rule.option == word)) { fail Problem.unknown_option }
+  if not words.all(word => names_option(rules, word)) { fail Problem.unknown_option }
   words.map(word => Text(word))
 }
