@@ -1,9 +1,7 @@
 # Notes
 
 ## Open questions
-- **Should a rush outrank a spacing rule?** It doesn't, though the ticket says "at every call". Rules 2, 4 and 6 come first, so a rushed body's lane is passed over while its front is held or would make a needless breach. The next rush then decides, or else the points, which don't try to clear the way.
-- **Is `rush BODY` the right line for a handover?** The ticket gives none, but rule 9 needs rushes to be handed over. They come after the holds, in the order of rushing.
-- **Should a rush count while a hold keeps its body?** It does. The free bodies ahead of the hold still go first, even if the part never comes.
+None.
 
 ## Rules that must always hold
 1. Only the front body of a lane leaves.
@@ -27,8 +25,9 @@
 ## Other rules
 - When the two choices differ, the new one is released and the old controller is realigned to it. `--lead old` does the reverse.
 - The weights are those in README.md, even where they accept more lateness for fewer breaches.
-- Of the lanes that rules 2 and 4 allow, the new controller chooses the one with the body that was rushed first, whatever the points. A waiting body's rush counts once it's in a lane, but ranks from its first `rush` line.
+- Holds and spacing outrank a rush. Of the lanes that rules 2 and 4 allow, the new controller chooses the one with the body that was rushed first, whatever the points. A waiting body's rush counts once it's in a lane, but ranks from its first `rush` line.
 - If none of those lanes has a rush, it makes way for the earliest rush in a lane whose front isn't held, as README.md says. Every shared option counts, even one whose rule isn't what keeps that front back. No way is made for a waiting body.
+- A rush counts while its body is held, so the free bodies ahead of it go first, even if the part never comes.
 - A rush earns no points, and changes neither lane entry nor the old controller's choice.
 - Each rush on a body that has already left is reported as too late, even if it was rushed before. It isn't an error.
 - A spacing rule counts released bodies, so an empty call never excuses two sunroofs in a row.
@@ -50,7 +49,7 @@
 - A handover's holds may be read in any order, and its `calls` needn't match its `left` lines. Whoever deletes a `left` line has to delete that body's other lines too.
 - An option that's repeated on one `left` line is warned of once. Nothing is warned of if the shift or its handover is bad.
 - A handed-over hold counts as given, so a shift that repeats it is refused.
-- Only the rushes of unreleased bodies are handed over, and they rank before the next shift's. In a handover, a repeated rush or one on a `left` body changes nothing, and one on an unlisted body is refused.
+- A handover has a `rush BODY` line for each unreleased body that was rushed, after the holds and in the order of rushing. They rank before the next shift's. In a handover, a repeated rush or one on a `left` body changes nothing, and one on an unlisted body is refused.
 - But for rule 15, `--handover` replaces its file whatever that held, even if it's the shift's own file, or has bodies and `--from` names another. A bad shift or a fault of the old controller is named before rule 15's refusal.
 - Runs that share a handover file don't take turns. Two at once can start from the same handover, and the last to finish replaces the other's.
 - If both files are bad, the first fault is named in this order: the shift's lanes and rules, the handover, the shift's events. A missing `end` is blamed on the line where the file ends.

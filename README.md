@@ -49,6 +49,7 @@ From `rush D` until D has left, the new controller chooses D's lane, whatever th
 - Of several rushed bodies in lanes, the one that was rushed first decides. Rushing a body again changes nothing.
 - **A rush never overrides a hold or a spacing rule.** Its lane is passed over while the front body is held, or would break a rule when another available front wouldn't. The next rush then decides.
 - If no allowed lane has a rush, the new controller makes way for the earliest rush in a lane whose front isn't held. It chooses the allowed lane whose front shares the fewest different options with that lane's front. This can cost lateness and later breaches, and **it still sets no limit on a wait.**
+- A rush counts while its body is held, so the free bodies ahead of it still go first.
 - A waiting body keeps its turn, and its rush counts once it's in a lane.
 - A rush on a body that has left is reported, as `too late: D left before its rush`, and isn't an error.
 - The old controller knows nothing of rushes, so they move nothing under `--lead old`.
@@ -97,6 +98,13 @@ Without `--from`, a FILE that has a line whose first word is `body` isn't replac
 A `left` line may have an option that no rule names, but a misspelled one could hide a breach. So each is warned of on standard error, if it's on one of the last W − 1 `left` lines, where W is the shift's longest window. The report and exit code stay the same, and a shift with no rules gets no warning.
 
     lanes: buffer.hand: line 2: warning: no rule names the option sunrof
+
+## Limits
+- A shift that's cut short, or one that paints nothing and is run twice, may go unnoticed.
+- Without `--handover`, the `--from` file isn't brought up to date.
+- After killing a run, check the handover's `calls` before running it again.
+- The report and the handover need different files.
+- Names that only look alike are different bodies.
 
 ## The two controllers
 **The old one** puts a body in the first lane with room that ends in the same options, or else in the shortest lane with room. Of the front bodies that aren't held, it releases the oldest that keeps every rule, or else the oldest.
