@@ -130,7 +130,7 @@ Of the releases:
 
 Of the report:
 - It has a line for each release, breach and differing choice, and no extra breach or difference.
-- The bodies that it finds overdue are just the unreleased ones whose due call has passed, each once. Adding up the late and overdue totals is only tested.
+- The bodies that it finds overdue after a call are just the unreleased ones that were due by then, each once. That it asks about the run's last call, and adds up the late and overdue totals, is only tested.
 - A run that finishes without handing over prints that report. It exits with 0 if every body was released, and with 1 if not.
 
 Of a handover:

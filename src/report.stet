@@ -1,6 +1,6 @@
 // Words a shift's outcome: a line for each thing that happened, and then the totals. People count
 // lanes from 1.
-import ./buffer { Buffer, copies }
+import ./buffer { Buffer, copies, is_one_of }
 import ./shadow { Delivery, Difference, Outcome, deliveries_in }
 import ./spacing { Body, Rule }
 
@@ -74,6 +74,7 @@ fn calls_late(delivery: Delivery) -> Int { max(delivery.call - Int(delivery.rele
 // The unreleased bodies that would be late at the next call.
 fn overdue_bodies(buffer: Buffer, calls: Size) -> List<Body> {
   // A body whose due call has passed has either left or is here once, and no other is here.
+  claim every body in result { is_one_of(buffer.painted, body) }
   claim every body in buffer.painted {
     copies(result, body.number)
       == if body.due <= calls { 1 - copies(buffer.released, body.number) } else { 0 }
