@@ -206,6 +206,7 @@ pub fn parse(input: [u8], capacities: [Capacity], rules: [Rule]) -> Handover {
   parser.handover
 }
 
+// The bodies that left are numbered first, so a body's number finds its line.
 fn unnamed_options(buffer: Buffer, line_numbers: [Size]) -> List<UnnamedOption> {
   buffer.released.last_items(longest_window(buffer.rules) - 1).flat_map(body => {
     unnamed = Set.of(body.options.filter(option => not names_option(buffer.rules, option)))

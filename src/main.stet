@@ -4,11 +4,11 @@
 import cli
 import io
 import ./buffer { sizes_tell_if_all_left }
+import ./controller { Controllers }
 import ./handover
 import ./report
 import ./shadow
 import ./shift
-import ./controller { Controllers }
 
 // Runs a shift through the old and the new lane controller, and scores the choices that differ.
 data Options {
