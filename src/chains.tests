@@ -1,0 +1,170 @@
+// Runs the command on shifts that start from a handover, or leave one for the next.
+import server/scenarios { CommandResult, run_command }
+import ./main { early_shift, late_shift, on_one_file, with_tool }
+
+pub const after_early_shift = """
+  calls 1
+  left A sunroof
+  body B in 2 due 4
+  body C in 1 due 2 sunroof
+  body D in 1 due 3
+  body E waiting due 5
+  hold A trim
+  hold B seats
+  hold E glass
+  end
+
+  """
+
+test "the README's chained shifts, then one that's refused, and one that drains" with scenarios {
+  plant = "lanes 2 1\nspace sunroof 1 in 3\n"
+  with_tool(() => {
+    expect run_command("--handover buffer.hand -", input: early_shift) == CommandResult {
+      stdout: """
+        call 1: A from lane 1
+        too late: A left before its hold for trim
+
+        released: 1 of 5
+        empty calls: 0
+        breaches: 0
+        late bodies: 0, by 0 calls in all
+        differing choices: 0, scoring 0 in all
+        handed over: 4
+
+        """,
+    }
+
+    expect scenarios.read_file("buffer.hand") == after_early_shift
+    expect run_command(on_one_file, input: late_shift) == CommandResult {
+      stdout: """
+        call 2: C from lane 1
+          breach: C breaks sunroof 1 in 3
+        too late: A left before its hold for mirror
+        call 3: B from lane 2
+
+        released: 2 of 5
+        empty calls: 0
+        breaches: 1
+        late bodies: 0, by 0 calls in all
+        overdue bodies: 1, by at least 1 call in all
+        differing choices: 0, scoring 0 in all
+        handed over: 3
+
+        """,
+    }
+
+    expect run_command(on_one_file, input: plant + "call\npaint A due 9\n")
+      == CommandResult { exit_code: 2, stderr: "lanes: line 4: this body was already painted\n" }
+    expect run_command("--from buffer.hand -", input: plant + "call\n") == CommandResult {
+      exit_code: 1,
+      stdout: """
+        call 4: D from lane 1, 1 call late
+        call 5: F from lane 2, 1 call late
+        stranded: E in lane 1, held for glass
+
+        released: 2 of 3
+        empty calls: 0
+        breaches: 0
+        late bodies: 2, by 2 calls in all
+        overdue bodies: 1, by at least 1 call in all
+        differing choices: 0, scoring 0 in all
+
+        """,
+    }
+  })
+}
+
+test "an emptied buffer is handed over with its calls and every body that left" with scenarios {
+  walked = "calls 0\nleft P sunroof\nbody R in 2 due 1 sunroof\nend\n"
+  input = "lanes 1 1\nspace sunroof 1 in 2\ncall\ncall\n"
+  with_tool(() => {
+    scenarios.write_file("walked.hand", walked)
+    expect run_command("--from walked.hand --handover next.hand -", input: input) == CommandResult {
+      stdout: """
+        call 1: R from lane 2
+          breach: R breaks sunroof 1 in 2
+        call 2: no body can leave
+
+        released: 1 of 1
+        empty calls: 1
+        breaches: 1
+        late bodies: 0, by 0 calls in all
+        differing choices: 0, scoring 0 in all
+        handed over: 0
+
+        """,
+    }
+
+    expect scenarios.read_file("walked.hand") == walked
+    expect scenarios.read_file("next.hand") == "calls 2\nleft P sunroof\nleft R sunroof\nend\n"
+  })
+}
+
+test "a shift starts from where someone who walked the lanes found the bodies" with scenarios {
+  walked = """
+    # walked at six
+    calls 100
+    left P sunroof
+    left Q towbar
+
+    body R in 3 due 101 sunroof
+    body S in 2 due 105
+    body T in 2 due 106 sunroof
+    body U waiting due 99
+    end
+    """
+
+  input = "lanes 2 2 2\nspace sunroof 1 in 3\n"
+  with_tool(() => {
+    scenarios.write_file("walked.hand", walked)
+    expect run_command("--lead old --from walked.hand -", input: input) == CommandResult {
+      stdout: """
+        call 101: S from lane 2
+          differs: new U, old S, score +6 (spacing 0, lateness +6, holds 0)
+        call 102: R from lane 3, 1 call late
+        call 103: U from lane 1, 4 calls late
+        call 104: T from lane 2
+          breach: T breaks sunroof 1 in 3
+
+        released: 4 of 4
+        empty calls: 0
+        breaches: 1
+        late bodies: 2, by 5 calls in all
+        differing choices: 1, scoring +6 in all
+
+        """,
+      stderr: "lanes: walked.hand: line 4: warning: no rule names the option towbar\n",
+    }
+  })
+}
+
+test "a handover that can't be used is named, and prints no report" with scenarios {
+  (name, message) = each(
+    ("cut.hand", "cut.hand: line 3: the handover has no `end`, so it may have been cut short"),
+    ("full.hand", "full.hand: line 3: this lane is already filled to its capacity"),
+    ("absent.hand", "\"absent.hand\": no such file or folder"),
+  )
+
+  with_tool(() => {
+    scenarios.write_file("cut.hand", "calls 3\nbody A in 1 due 4\n")
+    scenarios.write_file("full.hand", "calls 0\nbody A in 1 due 1\nbody B in 1 due 2\nend\n")
+    expect run_command("--from {name} -", input: "lanes 1 3\ncall\n")
+      == CommandResult { exit_code: 2, stderr: "lanes: {message}\n" }
+  })
+}
+
+test "calls may pass 4294967295, unless they have to be handed over" with scenarios {
+  input = "lanes 1\ncall\n"
+  with_tool(() => {
+    scenarios.write_file("buffer.hand", "calls 4294967294\nend\n")
+    expect run_command(on_one_file, input: input).exit_code == 0
+    expect run_command(on_one_file, input: input) == CommandResult {
+      exit_code: 2,
+      stderr: "lanes: buffer.hand: a handover's calls can't pass 4294967295\n",
+    }
+
+    expect scenarios.read_file("buffer.hand") == "calls 4294967295\nend\n"
+    expect run_command("--from buffer.hand -", input: input).stdout.lines()[0]
+      == "call 4294967296: no body can leave"
+  })
+}
