@@ -1,6 +1,6 @@
 // Runs the command on shifts that start from a handover, or leave one for the next.
 import server/scenarios { CommandResult, run_command }
-import ./main { early_shift, late_shift, on_one_file, with_tool }
+import ./main { early_shift, late_shift, on_one_file, run_from, run_on_one_file, with_tool }
 
 pub const after_early_shift = """
   calls 1
@@ -78,8 +78,7 @@ test "an emptied buffer is handed over with its calls and every body that left" 
   walked = "calls 0\nleft P sunroof\nbody R in 2 due 1 sunroof\nend\n"
   input = "lanes 1 1\nspace sunroof 1 in 2\ncall\ncall\n"
   with_tool(() => {
-    scenarios.write_file("walked.hand", walked)
-    expect run_command("--from walked.hand --handover next.hand -", input: input) == CommandResult {
+    expect run_from(walked, input, "--handover next.hand") == CommandResult {
       stdout: """
         call 1: R from lane 2
           breach: R breaks sunroof 1 in 2
@@ -95,7 +94,7 @@ test "an emptied buffer is handed over with its calls and every body that left" 
         """,
     }
 
-    expect scenarios.read_file("walked.hand") == walked
+    expect scenarios.read_file("buffer.hand") == walked
     expect scenarios.read_file("next.hand") == "calls 2\nleft P sunroof\nleft R sunroof\nend\n"
   })
 }
@@ -116,8 +115,7 @@ test "a shift starts from where someone who walked the lanes found the bodies" w
 
   input = "lanes 2 2 2\nspace sunroof 1 in 3\n"
   with_tool(() => {
-    scenarios.write_file("walked.hand", walked)
-    expect run_command("--lead old --from walked.hand -", input: input) == CommandResult {
+    expect run_from(walked, input, "--lead old") == CommandResult {
       stdout: """
         call 101: S from lane 2
           differs: new U, old S, score +6 (spacing 0, lateness +6, holds 0)
@@ -133,31 +131,37 @@ test "a shift starts from where someone who walked the lanes found the bodies" w
         differing choices: 1, scoring +6 in all
 
         """,
-      stderr: "lanes: walked.hand: line 4: warning: no rule names the option towbar\n",
+      stderr: "lanes: buffer.hand: line 4: warning: no rule names the option towbar\n",
     }
   })
 }
 
 test "a handover that can't be used is named, and prints no report" with scenarios {
-  (name, message) = each(
-    ("cut.hand", "cut.hand: line 3: the handover has no `end`, so it may have been cut short"),
-    ("full.hand", "full.hand: line 3: this lane is already filled to its capacity"),
-    ("absent.hand", "\"absent.hand\": no such file or folder"),
+  (handed_over, message) = each(
+    ("calls 3\nbody A in 1 due 4\n", "the handover has no `end`, so it may have been cut short"),
+    (
+      "calls 0\nbody A in 1 due 1\nbody B in 1 due 2\nend\n",
+      "this lane is already filled to its capacity",
+    ),
   )
 
   with_tool(() => {
-    scenarios.write_file("cut.hand", "calls 3\nbody A in 1 due 4\n")
-    scenarios.write_file("full.hand", "calls 0\nbody A in 1 due 1\nbody B in 1 due 2\nend\n")
-    expect run_command("--from {name} -", input: "lanes 1 3\ncall\n")
-      == CommandResult { exit_code: 2, stderr: "lanes: {message}\n" }
+    expect run_from(handed_over, "lanes 1 3\ncall\n")
+      == CommandResult { exit_code: 2, stderr: "lanes: buffer.hand: line 3: {message}\n" }
+  })
+}
+
+test "a handover that's missing is named, and prints no report" with scenarios {
+  with_tool(() => {
+    expect run_command("--from absent.hand -", input: "lanes 1 3\ncall\n")
+      == CommandResult { exit_code: 2, stderr: "lanes: \"absent.hand\": no such file or folder\n" }
   })
 }
 
 test "calls may pass 4294967295, unless they have to be handed over" with scenarios {
   input = "lanes 1\ncall\n"
   with_tool(() => {
-    scenarios.write_file("buffer.hand", "calls 4294967294\nend\n")
-    expect run_command(on_one_file, input: input).exit_code == 0
+    expect run_on_one_file("calls 4294967294\nend\n", input).exit_code == 0
     expect run_command(on_one_file, input: input) == CommandResult {
       exit_code: 2,
       stderr: "lanes: buffer.hand: a handover's calls can't pass 4294967295\n",

@@ -12,6 +12,18 @@ pub const on_one_file = "--from buffer.hand --handover buffer.hand -"
 
 pub fn with_tool(scene: fn()) { scenarios.run(main, autostart: false, files: [], scene) }
 
+// Writes a handover to buffer.hand, and runs a shift from it.
+pub fn run_from(handed_over: Str, input: [u8], flags: Str = "") -> CommandResult {
+  scenarios.write_file("buffer.hand", handed_over)
+  run_command("--from buffer.hand {flags} -", input: input)
+}
+
+// The same, but the shift hands over to that file too.
+pub fn run_on_one_file(handed_over: Str, input: [u8]) -> CommandResult {
+  scenarios.write_file("buffer.hand", handed_over)
+  run_command(on_one_file, input: input)
+}
+
 test "the README's example" with scenarios {
   with_tool(() => {
     scenarios.write_file("short.shift", short_shift)

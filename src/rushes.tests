@@ -1,6 +1,6 @@
 // Runs the command on shifts that rush a body. policy.tests has more cases of the choice itself.
 import server/scenarios { CommandResult, run_command }
-import ./main { with_tool }
+import ./main { run_from, run_on_one_file, with_tool }
 
 test "a rushed body's lane goes first, though the score is negative" with scenarios {
   input = "lanes 2 2\npaint A due 1\npaint B due 2\npaint C due 3\npaint D due 4\nrush D\n"
@@ -179,8 +179,7 @@ test "a shift can rush the bodies that were handed over" with scenarios {
   input = "lanes 2 2\nrush P\nrush T\ncall\n"
   walked = "calls 10\nleft P\nbody R in 1 due 11\nbody S in 2 due 12\nbody T in 2 due 11\nend\n"
   with_tool(() => {
-    scenarios.write_file("walked.hand", walked)
-    expect run_command("--from walked.hand -", input: input) == CommandResult {
+    expect run_from(walked, input) == CommandResult {
       stdout: """
         too late: P left before its rush
         call 11: S from lane 2
@@ -294,8 +293,7 @@ test "way is made for the earliest rush whose lane's front isn't held" with scen
     call
     """
   with_tool(() => {
-    scenarios.write_file("h.hand", before)
-    expect run_command("--from h.hand --handover h.hand -", input: input) == CommandResult {
+    expect run_on_one_file(before, input) == CommandResult {
       stdout: """
         call 2: V from lane 5
           differs: new V, old T, score -2 (spacing 0, lateness -2, holds 0)
@@ -326,8 +324,7 @@ test "way is made by the fewest shared options, even if that's still one" with s
     """
   input = "lanes 1 1 1\nspace sunroof 1 in 2\nspace towbar 1 in 2\nspace hybrid 1 in 2\n"
   with_tool(() => {
-    scenarios.write_file("h.hand", before)
-    expect run_command("--from h.hand -", input: input) == CommandResult {
+    expect run_from(before, input) == CommandResult {
       stdout: """
         call 2: T from lane 3
         call 3: U from lane 2

@@ -2,21 +2,21 @@
 import server/scenarios { CommandResult, run_command }
 import ./chains { after_early_shift }
 import ./controller { Controllers }
-import ./main { late_shift, on_one_file, with_tool }
+import ./main { early_shift, late_shift, on_one_file, run_on_one_file, with_tool }
 
 const refused_without_from = CommandResult {
   exit_code: 2,
-  stderr: "lanes: h.hand: its bodies would be lost, so give --from or remove the file\n",
+  stderr: "lanes: buffer.hand: its bodies would be lost, so give --from or remove the file\n",
 }
 
 test "a shift that forgets --from is refused, and can then be run with it" with scenarios {
   before = "calls 1\nleft A\nbody B in 1 due 2\nend\n"
   input = "lanes 2\npaint C due 3\ncall\n"
   with_tool(() => {
-    scenarios.write_file("h.hand", before)
-    expect run_command("--handover h.hand -", input: input) == refused_without_from
-    expect scenarios.read_file("h.hand") == before
-    expect run_command("--from h.hand --handover h.hand -", input: input) == CommandResult {
+    scenarios.write_file("buffer.hand", before)
+    expect run_command("--handover buffer.hand -", input: input) == refused_without_from
+    expect scenarios.read_file("buffer.hand") == before
+    expect run_command(on_one_file, input: input) == CommandResult {
       stdout: """
         call 2: B from lane 1
 
@@ -29,6 +29,17 @@ test "a shift that forgets --from is refused, and can then be run with it" with 
 
         """,
     }
+  })
+}
+
+test "a file with no `body` line is replaced without --from" with scenarios {
+  with_tool(() => {
+    scenarios.write_file("buffer.hand", "calls 1\nleft body\n# body B in 1 due 2\nend\n")
+    result = run_command("--handover buffer.hand -", input: early_shift)
+    expect result.exit_code == 0 and scenarios.read_file("buffer.hand") == after_early_shift
+
+    // Nothing that the file held shows in the report.
+    expect result == run_command("--handover new.hand -", input: early_shift)
   })
 }
 
@@ -71,12 +82,12 @@ test "whatever a file holds, it's kept just if it has a body line and there's no
   with_tool(() => {
     scenarios.write_file("other.hand", "calls 0\nend\n")
     for from in ["", "--from other.hand "] {
-      scenarios.write_file("h.hand", before)
-      result = run_command("{from}--handover h.hand -", input: "lanes 1\ncall\n")
+      scenarios.write_file("buffer.hand", before)
+      result = run_command("{from}--handover buffer.hand -", input: "lanes 1\ncall\n")
       if has_body and from == "" {
-        expect result == refused_without_from and scenarios.read_file_bytes("h.hand") == before
+        expect result == refused_without_from and scenarios.read_file_bytes("buffer.hand") == before
       } else {
-        expect result.exit_code == 0 and scenarios.read_file("h.hand") == "calls 1\nend\n"
+        expect result.exit_code == 0 and scenarios.read_file("buffer.hand") == "calls 1\nend\n"
       }
     }
   })
@@ -85,8 +96,7 @@ test "whatever a file holds, it's kept just if it has a body line and there's no
 test "a fault of the old controller leaves the handover as it was" with scenarios {
   Controllers.release.answer_next(some(7))
   with_tool(() => {
-    scenarios.write_file("buffer.hand", after_early_shift)
-    expect run_command(on_one_file, input: late_shift).exit_code == 3
+    expect run_on_one_file(after_early_shift, late_shift).exit_code == 3
     expect scenarios.read_file("buffer.hand") == after_early_shift
   })
 }

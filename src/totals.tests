@@ -32,7 +32,6 @@ test "a stranded body is overdue only if it would be late at the next call" with
 }
 
 test "overdue bodies that are handed over are counted, in a lane or waiting" with scenarios {
-  before = "calls 1\nleft body\n# body B in 1 due 2\nend\n"
   input = """
     lanes 2
     paint A due 0
@@ -44,8 +43,7 @@ test "overdue bodies that are handed over are counted, in a lane or waiting" wit
     call
     """
   with_tool(() => {
-    scenarios.write_file("h.hand", before)
-    expect run_command("--handover h.hand -", input: input) == CommandResult {
+    expect run_command("--handover buffer.hand -", input: input) == CommandResult {
       stdout: """
         call 1: A from lane 1, 1 call late
         call 2: no body can leave

@@ -1,13 +1,12 @@
 // Runs the command on handovers whose `left` lines have options that no rule names.
-import server/scenarios { CommandResult, run_command }
-import ./main { with_tool }
+import server/scenarios { CommandResult }
+import ./main { run_from, with_tool }
 
 test "a misspelled option on a body that has just left is warned of" with scenarios {
   before = "calls 1\nleft P sunrof\nbody A in 1 due 2 sunroof\nbody B in 2 due 3\nend\n"
   input = "lanes 1 1\nspace sunroof 1 in 2\n"
   with_tool(() => {
-    scenarios.write_file("h.hand", before)
-    expect run_command("--from h.hand -", input: input) == CommandResult {
+    expect run_from(before, input) == CommandResult {
       stdout: """
         call 2: A from lane 1
         call 3: B from lane 2
@@ -19,7 +18,7 @@ test "a misspelled option on a body that has just left is warned of" with scenar
         differing choices: 0, scoring 0 in all
 
         """,
-      stderr: "lanes: h.hand: line 2: warning: no rule names the option sunrof\n",
+      stderr: "lanes: buffer.hand: line 2: warning: no rule names the option sunrof\n",
     }
   })
 }
@@ -49,17 +48,16 @@ test "just the unnamed options that share a window with the next release are war
     is_in_window = rules.any(rule => at + rule.1 > lefts.size)
     for fitting in left.fittings {
       if is_in_window and rules.all(rule => rule.0 != fitting) {
-        warnings.push_unique(
-          "lanes: h.hand: line {lines.size}: warning: no rule names the option {fitting.name}\n"
-        )
+        place = "buffer.hand: line {lines.size}"
+        warnings.push_unique("lanes: {place}: warning: no rule names the option {fitting.name}\n")
       }
     }
   }
 
+  handed_over = lines.join("\n") + "\nbody A in 1 due 10\nend\n"
+  flags = if hands_over { "--handover next.hand" } else { "" }
   with_tool(() => {
-    scenarios.write_file("h.hand", lines.join("\n") + "\nbody A in 1 due 10\nend\n")
-    flags = if hands_over { "--from h.hand --handover next.hand" } else { "--from h.hand" }
-    result = run_command("{flags} -", input: input)
+    result = run_from(handed_over, input, flags)
     expect result.exit_code == 0 and result.stderr == warnings.join("")
   })
 }
