@@ -99,6 +99,62 @@ test "an emptied buffer is handed over with its calls and every body that left" 
   })
 }
 
+test "a chain goes on through a file that held other bodies, and past a bad shift" with scenarios {
+  first = """
+    calls 5
+    body A in 1 due 9
+    body B in 2 due 9
+    body C in 3 due 9
+    body D waiting due 9
+    hold C seats
+    rush D
+    end
+    """
+
+  with_tool(() => {
+    scenarios.write_file("a.hand", first)
+    scenarios.write_file("b.hand", "calls 0\nbody Z in 1 due 1\nend\n")
+    early = "lanes 1 1 1\nrush C\nrush B\ncall\n"
+    expect run_command("--from a.hand --handover b.hand -", input: early) == CommandResult {
+      stdout: """
+        call 6: B from lane 2, rushed
+          differs: new B, old A, score 0 (spacing 0, lateness 0, holds 0)
+
+        released: 1 of 4
+        empty calls: 0
+        breaches: 0
+        late bodies: 0, by 0 calls in all
+        differing choices: 1, scoring 0 in all
+        handed over: 3
+
+        """,
+    }
+
+    // The shift's own fault is named before the missing --from.
+    expect run_command("--handover b.hand -", input: "lanes 1 1 1\nsupply C seats\n")
+      == CommandResult { exit_code: 2, stderr: "lanes: line 2: this body hasn't been painted\n" }
+
+    late = "lanes 1 1 1\nrush A\nsupply C seats\npaint Z due 10\n"
+    expect run_command("--from b.hand -", input: late) == CommandResult {
+      stdout: """
+        call 7: D from lane 2, rushed
+          differs: new D, old A, score 0 (spacing 0, lateness 0, holds 0)
+        call 8: C from lane 3, rushed
+          differs: new C, old A, score 0 (spacing 0, lateness 0, holds 0)
+        call 9: A from lane 1, rushed
+        call 10: Z from lane 2
+
+        released: 4 of 4
+        empty calls: 0
+        breaches: 0
+        late bodies: 0, by 0 calls in all
+        differing choices: 2, scoring 0 in all
+
+        """,
+    }
+  })
+}
+
 test "a shift starts from where someone who walked the lanes found the bodies" with scenarios {
   walked = """
     # walked at six
@@ -148,6 +204,16 @@ test "a handover that can't be used is named, and prints no report" with scenari
   with_tool(() => {
     expect run_from(handed_over, "lanes 1 3\ncall\n")
       == CommandResult { exit_code: 2, stderr: "lanes: buffer.hand: line 3: {message}\n" }
+  })
+}
+
+test "a handover's fault is named before one in the shift's events" with scenarios {
+  twice = "calls 1\nleft A\nbody A in 1 due 2\nend\n"
+  with_tool(() => {
+    expect run_from(twice, "lanes 1\ncall now\n") == CommandResult {
+      exit_code: 2,
+      stderr: "lanes: buffer.hand: line 3: this body was already listed\n",
+    }
   })
 }
 

@@ -61,6 +61,71 @@ test "--lead says whose choice is released" with scenarios {
   })
 }
 
+test "a hold behind a front body costs its lane points until the part comes" with scenarios {
+  shift = """
+    lanes 2 1
+    paint A due 3
+    paint B due 9
+    paint C due 5
+    hold B seats
+    call
+    supply B seats
+    """
+
+  with_tool(() => {
+    scenarios.write_file("monday.shift", shift)
+    expect run_command("monday.shift") == CommandResult {
+      stdout: """
+        call 1: C from lane 2
+          differs: new C, old A, score +3 (spacing 0, lateness -2, holds +5)
+        call 2: A from lane 1
+        call 3: B from lane 1
+
+        released: 3 of 3
+        empty calls: 0
+        breaches: 0
+        late bodies: 0, by 0 calls in all
+        differing choices: 1, scoring +3 in all
+
+        """,
+    }
+  })
+}
+
+test "a forced breach of one rule outscores one of two, in a shift with CR LF" with scenarios {
+  input = """
+    lanes 1 1
+    space sunroof 1 in 3
+    space towbar 1 in 3
+    paint A due 1 sunroof towbar
+    call
+    paint B due 2 towbar sunroof
+    paint C due 3 sunroof
+
+    """
+
+  with_tool(() => {
+    expect run_command("-", input: input.replace("\n", "\r\n")) == CommandResult {
+      stdout: """
+        call 1: A from lane 1
+        call 2: C from lane 2
+          differs: new C, old B, score +29 (spacing +30, lateness -1, holds 0)
+          breach: C breaks sunroof 1 in 3
+        call 3: B from lane 1, 1 call late
+          breach: B breaks sunroof 1 in 3
+          breach: B breaks towbar 1 in 3
+
+        released: 3 of 3
+        empty calls: 0
+        breaches: 3
+        late bodies: 1, by 1 call in all
+        differing choices: 1, scoring +29 in all
+
+        """,
+    }
+  })
+}
+
 test "holds that come too late or are never cleared are reported" with scenarios {
   input = """
     lanes 2
@@ -91,6 +156,42 @@ test "holds that come too late or are never cleared are reported" with scenarios
         breaches: 0
         late bodies: 0, by 0 calls in all
         overdue bodies: 1, by at least 1 call in all
+        differing choices: 0, scoring 0 in all
+
+        """,
+    }
+  })
+}
+
+test "stranded bodies are listed by lane, and the waiting ones last" with scenarios {
+  input = """
+    lanes 2 1
+    space sunroof 1 in 2
+    paint A due 1
+    paint B due 2 sunroof
+    paint C due 3
+    paint D due 1
+    hold A seats
+    hold A glass
+    hold B trim
+    call
+    """
+
+  with_tool(() => {
+    expect run_command("-", input: input) == CommandResult {
+      exit_code: 1,
+      stdout: """
+        call 1: no body can leave
+        stranded: A in lane 1, held for glass and seats
+        stranded: C in lane 1, behind a hold
+        stranded: B in lane 2, held for trim
+        stranded: D waiting for a lane, behind a hold
+
+        released: 0 of 4
+        empty calls: 1
+        breaches: 0
+        late bodies: 0, by 0 calls in all
+        overdue bodies: 2, by at least 2 calls in all
         differing choices: 0, scoring 0 in all
 
         """,
