@@ -47,9 +47,7 @@ pub fn random_events(edit plant: Plant, edit rng: random.Rng, scale: Scale) -> T
       fitted =
         options.filter(option => rules.any(rule => rule.option == option) and rng.below(3) == 0)
       text.add("paint B{painted} due {due} {fitted.join(" ")}\n")
-      plant.queue.push(Car { serial: painted, due, options: fitted })
-      plant.fill()
-      plant.painted += 1
+      plant.paint(due, fitted)
     } else if kind < 7 {
       text.add("call\n")
       plant.answer()
@@ -58,10 +56,7 @@ pub fn random_events(edit plant: Plant, edit rng: random.Rng, scale: Scale) -> T
       part = if rng.below(2) == 0 { "seats" } else { "harness" }
       if plant.holds.has((serial, part)) { continue }
       text.add("hold B{serial} {part}\n")
-      plant.holds.push((serial, part))
-      if plant.gone.any(car => car.serial == serial) {
-        plant.lines.push("too late: B{serial} left before its hold for {part}")
-      }
+      plant.hold(serial, part)
     } else if not plant.holds.is_empty() {
       (serial, part) = plant.holds.remove(rng.below(plant.holds.size))
       text.add("supply B{serial} {part}\n")
