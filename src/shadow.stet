@@ -1,5 +1,8 @@
 // Runs a shift through both controllers. Nothing is proved about the old one, so each of its
 // answers is checked before the buffer acts on it.
+import ./alignment {
+  Fault, check_aligned, fill_lanes, is_same_state, open_controller, share_hold, share_start,
+}
 import ./buffer { Buffer, Release, all_leave_unless_held, copies, none_leaves_twice }
 import ./controller { Controller, Controllers, Ratio, Slot, State }
 import ./policy { Score }
@@ -55,15 +58,6 @@ pub type Outcome {
 
 pub spec fn deliveries_in(steps: [Step]) -> [Delivery] {
   steps.filter_map(step => if step is :delivery(delivery) { some(delivery) } else { none })
-}
-
-pub table Fault   | message: LogLine {
-  bad_entry       | "didn't assign a lane that has room"
-  lost_body       | "doesn't know a body that's in its lanes"
-  bad_release     | "didn't choose an available front body"
-  needless_breach | "would break a spacing rule that another front body keeps"
-  not_realigned   | "refused to be realigned"
-  out_of_step     | "has different lanes, holds or recent releases"
 }
 
 pub data ControllerFault { calls: Size, fault: Fault }
@@ -169,9 +163,8 @@ pub fn run(shift: Shift, lead: Lead, ending: Ending = :drain) -> Outcome {
   claim never uses Controllers.release except [Outcome.answer_call]
   claim never uses Buffer.release except [Outcome.answer_call]
 
-  ratios = shift.rules.map(rule => Ratio { limit: rule.limit, window: rule.window })
-  var controller = Controller.open(shift.capacities.map(capacity => u32(capacity)), ratios)
   start = shift.start
+  var controller = open_controller(start.buffer)
   var outcome = Outcome {
     buffer: start.buffer,
     calls: start.calls,
@@ -259,58 +252,6 @@ fn Outcome.play(edit self, edit controller: Controller, shift: Shift, lead: Lead
   }
 
   check_aligned(@buffer, controller)
-}
-
-// The old controller knows a body's options by the positions of the rules that name them.
-fn rules_on(buffer: Buffer, body: Body) -> List<Size> {
-  var rules = List<Size>()
-  for at, rule in buffer.rules {
-    if body.options.has(rule.option) { rules.push(at) }
-  }
-
-  rules
-}
-
-// The releases that the old controller should remember.
-fn recent_releases(buffer: Buffer) -> [Body] {
-  buffer.released.last_items(longest_window(buffer.rules))
-}
-
-fn slot_of(buffer: Buffer, body: Body) -> Slot {
-  Slot { body: body.number, is_held: buffer.is_held(body.number) }
-}
-
-// Tells a newly opened controller what was handed over.
-fn share_start(buffer: Buffer, edit controller: Controller) {
-  for body in recent_releases(buffer) { controller.remember(body.number, rules_on(buffer, body)) }
-
-  for at, lane in buffer.lanes {
-    for body in lane.bodies {
-      is_placed = controller.place(at, slot_of(buffer, body), rules_on(buffer, body))
-      if not is_placed { fail Fault.not_realigned }
-    }
-  }
-}
-
-// Has the old controller assign lanes to the waiting bodies, while there's room.
-fn fill_lanes(edit buffer: Buffer, edit controller: Controller) {
-  claim if succeeds { buffer.is_filled() }
-  claim buffer.released == old buffer.released and buffer.only_moved_from(old buffer)
-
-  while buffer.entered < buffer.painted.size and not buffer.is_full() {
-    body = buffer.painted[buffer.entered]
-    lane = controller.enter(body.number, rules_on(buffer, body)) else fail Fault.bad_entry
-    if not buffer.has_room(lane) { fail Fault.bad_entry }
-    buffer.enter(lane)
-    if buffer.is_held(body.number) { share_hold(buffer, edit controller, body.number) }
-  }
-}
-
-// The old controller has one flag for all of a body's missing parts, and only while it's in a lane.
-fn share_hold(buffer: Buffer, edit controller: Controller, number: Size) {
-  if buffer.is_in_lane(number) and not controller.set_held(number, buffer.is_held(number)) {
-    fail Fault.lost_body
-  }
 }
 
 fn Outcome.answer_call(edit self, edit controller: Controller, lead: Lead) {
@@ -448,35 +389,4 @@ fn compare(buffer: Buffer, call: Size, new_lane: Size, old_lane: Size) -> Differ
     old_choice: Choice { lane: old_lane, body: buffer.lanes[old_lane].bodies[0] },
     gain: policy.score(buffer, new_lane, call).minus(policy.score(buffer, old_lane, call)),
   }
-}
-
-// The same bodies in the same places with the same holds, and the same latest releases, as far back
-// as any rule looks.
-spec fn is_same_state(state: State, buffer: Buffer) -> Bool {
-  forgotten = buffer.released.size - state.recent.size
-  state.lanes.size == buffer.lanes.size
-    and (every at, slots in state.lanes { is_same_lane(slots, buffer.lanes[at].bodies, buffer) })
-    and forgotten >= 0
-    and (every at, number in state.recent { number == buffer.released[forgotten + at].number })
-    and (forgotten == 0 or every rule in buffer.rules { rule.window <= state.recent.size })
-}
-
-spec fn is_same_lane(slots: [Slot], bodies: [Body], buffer: Buffer) -> Bool {
-  slots.size == bodies.size and every depth, slot in slots {
-    slot.body == bodies[depth].number and slot.is_held == not buffer.has_all_parts(slot.body)
-  }
-}
-
-// A comparison only means something if both controllers start from the same state.
-fn check_aligned(buffer: Buffer, controller: Controller) {
-  claim if succeeds {
-    last Controllers.state(_) returned state and is_same_state(state, buffer)
-  }
-
-  expected = State {
-    lanes: buffer.lanes.map(lane => lane.bodies.map(body => slot_of(buffer, body))),
-    recent: recent_releases(buffer).map(body => body.number),
-  }
-
-  if controller.state() != expected { fail Fault.out_of_step }
 }
