@@ -1,7 +1,8 @@
 // Words a shift's outcome: a line for each thing that happened, and then the totals. People count
 // lanes from 1.
 import ./buffer { Buffer, copies, is_one_of }
-import ./shadow { Delivery, Difference, Outcome, deliveries_in }
+import ./difference { Difference }
+import ./shadow { Delivery, Outcome, deliveries_in }
 import ./spacing { Body, Rule }
 
 pub fn render(outcome: Outcome) -> Text { report_lines(outcome).join("\n") }

@@ -1,131 +1,24 @@
 // Runs a shift through both controllers. Nothing is proved about the old one, so each of its
 // answers is checked before the buffer acts on it.
+part outcome
+
 import ./alignment {
   Fault, check_aligned, fill_lanes, is_same_state, open_controller, share_hold, share_start,
 }
 import ./buffer { Buffer, Release, all_leave_unless_held, copies, none_leaves_twice }
-import ./controller { Controller, Controllers, Ratio, Slot, State }
-import ./policy { Score }
+import ./controller { Controller, Controllers }
+import ./difference { Difference, compare, is_scored }
+import ./policy
 import ./shift {
   Event, Hold, Shift, before_call, bodies_in, call_follows_its_past, calls_in, is_missing,
   rushes_in,
 }
-import ./spacing { Body, ends_in_breach, longest_window }
+import ./spacing { ends_in_breach }
 
 // Whose choice is released. The other controller is realigned to it.
 pub type Lead = new | old
 
-// After the last event, assembly either goes on calling for as long as a body can leave, or stops.
-pub type Ending = drain | hand_over
-
-pub data Choice { lane: Size, body: Body }
-
-// `gain` is the new choice's score less the old one's, in the state that both chose from.
-pub data Difference { new_choice: Choice, old_choice: Choice, gain: Score }
-
-pub data Delivery { call: Size, release: Release, difference: Difference? }
-
-pub type Step =
-  | delivery(Delivery)
-  | empty_call(Size)
-  | late_hold(Hold)  // The body had already left.
-  | late_rush(Size)  // So had the body with this number.
-
-// The report is printed from the steps, so they have to tell what the buffer did.
-pub type Outcome {
-  pub readonly buffer: Buffer,
-  pub readonly steps: List<Step> = [],
-  pub readonly calls: Size,        // This includes the calls of earlier shifts.
-  pub readonly left_before: Size,  // This many of the released bodies left in earlier shifts.
-  pub readonly ending: Ending,
-}
-  // There's one delivery for each body that left in this shift, in order.
-  claim @left_before <= @buffer.released.size
-    and deliveries_in(@steps).map(delivery => delivery.release.body)
-      == @buffer.released[@left_before..]
-
-  // Each names exactly the rules that its body broke, given those that left before it.
-  claim every at, delivery in deliveries_in(@steps) {
-    @left_before + at < @buffer.released.size
-      and delivery.release.breaches == @buffer.rules.filter(
-        rule => ends_in_breach(@buffer.released[..@left_before + at + 1], rule)
-      )
-  }
-
-  // What has been recorded is never changed.
-  claim every method { (old @steps).is_prefix_of(@steps) }
-  claim every method { @left_before == old @left_before and @ending == old @ending }
-
-pub spec fn deliveries_in(steps: [Step]) -> [Delivery] {
-  steps.filter_map(step => if step is :delivery(delivery) { some(delivery) } else { none })
-}
-
 pub data ControllerFault { calls: Size, fault: Fault }
-
-// Whether the buffer has the shift's lanes and rules, and the bodies, holds and rushes of its start
-// and of these events.
-pub spec fn follows(buffer: Buffer, shift: Shift, events: [Event]) -> Bool {
-  buffer.capacities() == shift.capacities
-    and buffer.rules == shift.rules
-    and buffer.painted == shift.start.buffer.painted + bodies_in(events)
-    and buffer.rushes == shift.start.buffer.rushes + rushes_in(events)
-    and shift.start.buffer.released.is_prefix_of(buffer.released)
-    and every number: Size, part: Text {
-      buffer.lacks(number, part) == is_missing(shift.start.buffer, events, number, part)
-    }
-}
-
-// One step answers each call that follows the handed-over ones, in order.
-pub spec fn answers_each_call(steps: [Step], handed_over: Int, calls: Int) -> Bool {
-  last = steps.last() else return calls == handed_over
-  earlier = steps[..steps.size - 1]
-  match last {
-    :delivery(delivery) =>
-      delivery.call == calls and answers_each_call(earlier, handed_over, calls - 1)
-    :empty_call(call) => call == calls and answers_each_call(earlier, handed_over, calls - 1)
-    :late_hold(_) | :late_rush(_) => answers_each_call(earlier, handed_over, calls)
-  }
-}
-
-// Assembly never gets a body that the shift says is missing a part at that call.
-pub spec fn delivers_only_whole_bodies(steps: [Step], shift: Shift) -> Bool {
-  every step in steps {
-    if step is :delivery(delivery) { is_whole(delivery, shift) }
-  }
-}
-
-pub spec fn is_whole(delivery: Delivery, shift: Shift) -> Bool {
-  past = before_call(shift.events, delivery.call - shift.start.calls)
-  every part: Text {
-    not is_missing(shift.start.buffer, past, delivery.release.body.number, part)
-  }
-}
-
-// A release is marked exactly when the handover or the shift rushed its body before that call.
-pub spec fn marks_just_rushed_bodies(steps: [Step], shift: Shift) -> Bool {
-  every step in steps {
-    if step is :delivery(delivery) { delivery.release.is_rushed == was_rushed(delivery, shift) }
-  }
-}
-
-pub spec fn was_rushed(delivery: Delivery, shift: Shift) -> Bool {
-  past = before_call(shift.events, delivery.call - shift.start.calls)
-  (shift.start.buffer.rushes + rushes_in(past)).has(delivery.release.body.number)
-}
-
-pub spec fn leaves_no_hold(shift: Shift) -> Bool {
-  every number: Size, part: Text {
-    not is_missing(shift.start.buffer, shift.events, number, part)
-  }
-}
-
-pub spec fn has_ended(outcome: Outcome, shift: Shift) -> Bool {
-  match outcome.ending {
-    :drain => outcome.buffer.is_at_rest()
-    :hand_over =>
-      outcome.buffer.is_filled() and outcome.calls == shift.start.calls + calls_in(shift.events)
-  }
-}
 
 pub fn run(shift: Shift, lead: Lead, ending: Ending = :drain) -> Outcome {
   claim if succeeds { result.ending == ending and has_ended(result, shift) }
@@ -346,47 +239,5 @@ spec fn records_call(
       and is_scored(delivery.difference, buffer, call, new_lane, old_lane)
     :empty_call(number) => number == call and new_answer is none and old_answer is none
     :late_hold(_) | :late_rush(_) => false
-  }
-}
-
-// A difference is recorded just when the lanes differ. It has both choices, and each part of the
-// new one's score less the old one's.
-spec fn is_scored(
-  difference: Difference?,
-  buffer: Buffer,
-  call: Size,
-  new_lane: Size,
-  old_lane: Size,
-) -> Bool {
-  found = difference else return new_lane == old_lane
-  new_lane != old_lane
-    and is_front(found.new_choice, buffer, new_lane)
-    and is_front(found.old_choice, buffer, old_lane)
-    and is_gain(
-      found.gain,
-      policy.score(buffer, new_lane, call),
-      policy.score(buffer, old_lane, call),
-    )
-}
-
-spec fn is_gain(gain: Score, new_score: Score, old_score: Score) -> Bool {
-  gain.spacing == new_score.spacing - old_score.spacing
-    and gain.lateness == new_score.lateness - old_score.lateness
-    and gain.holds == new_score.holds - old_score.holds
-}
-
-spec fn is_front(choice: Choice, buffer: Buffer, lane: Size) -> Bool {
-  choice.lane == lane and buffer.can_leave(lane) and choice.body == buffer.lanes[lane].bodies[0]
-}
-
-fn compare(buffer: Buffer, call: Size, new_lane: Size, old_lane: Size) -> Difference? {
-  claim is_scored(result, buffer, call, new_lane, old_lane)
-
-  if new_lane == old_lane { return none }
-
-  Difference {
-    new_choice: Choice { lane: new_lane, body: buffer.lanes[new_lane].bodies[0] },
-    old_choice: Choice { lane: old_lane, body: buffer.lanes[old_lane].bodies[0] },
-    gain: policy.score(buffer, new_lane, call).minus(policy.score(buffer, old_lane, call)),
   }
 }

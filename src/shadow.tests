@@ -1,5 +1,6 @@
 // These tests run the real C code, apart from the answers that they replace.
-import ./controller { Controllers }
+import ./controller { Controllers, Slot, State }
+import ./policy { Score }
 import ./shift as shifts
 
 // A semicolon stands for a line's end.
