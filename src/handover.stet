@@ -3,11 +3,7 @@ import ./buffer { Buffer, Capacity, Standing }
 import ./spacing { Body, Rule, longest_window, names_option }
 import ./syntax { Problem, lines_of, parse_number, parse_options, words_of }
 
-// An option that no rule names, on a body that left lately enough to count in a window. It may be
-// misspelled, or its rule may have been dropped.
-pub data UnnamedOption { line_number: Size, option: Text }
-
-pub data Handover { calls: u32, buffer: Buffer, unnamed_options: List<UnnamedOption> = [] }
+pub data Handover { calls: u32, buffer: Buffer }
 
 // What a shift starts from if nothing is handed over.
 pub fn Handover.empty(capacities: [Capacity], rules: [Rule]) -> Handover {
@@ -105,12 +101,24 @@ pub fn has_body_line(input: [u8]) -> Bool {
   lines_of(input).any(line => line.words().first() == "body".bytes)
 }
 
+// An option that no rule names, on a body that left lately enough to count in a window. It may be
+// misspelled, or its rule may have been dropped.
+pub data UnnamedOption { line_number: Size, option: Text }
+
+// What was read from a file, and what to warn of in it.
+pub data Parsed { handover: Handover, unnamed_options: List<UnnamedOption> }
+
 pub data InvalidHandover { line_number: Size, problem: Problem }
 
 // The kinds of line, in the order that they have to come.
 type Keyword = calls | left | body | hold | rush | end
 
-type Parser { handover: Handover, numbers: Map<Text, Size> = Map(), latest: Keyword? = none }
+type Parser {
+  handover: Handover,
+  numbers: Map<Text, Size> = Map(),
+  left_line_numbers: List<Size> = [],  // These are by body number, as `left` bodies come first.
+  latest: Keyword? = none,
+}
   claim every name, number in @numbers {
     number < @handover.buffer.painted.size and @handover.buffer.painted[number].name == name
   }
@@ -159,9 +167,9 @@ spec fn keeps_all(before: Buffer, after: Buffer) -> Bool {
 
 // Reads a handover into the lanes and rules of the shift that takes it over. Bodies are numbered as
 // they're listed, which keeps the order of age among those that have yet to leave.
-pub fn parse(input: [u8], capacities: [Capacity], rules: [Rule]) -> Handover {
+pub fn parse(input: [u8], capacities: [Capacity], rules: [Rule]) -> Parsed {
   claim if succeeds {
-    result.buffer.capacities() == capacities and result.buffer.rules == rules
+    result.handover.buffer.capacities() == capacities and result.handover.buffer.rules == rules
   }
 
   // A file that was cut short before its `end` is refused.
@@ -172,45 +180,41 @@ pub fn parse(input: [u8], capacities: [Capacity], rules: [Rule]) -> Handover {
   // No body, hold or rush is dropped, and no body is there twice.
   claim if succeeds {
     every line in lines_of(input) {
-      words_of(line) returns words and is_taken_in(result.buffer, words)
+      words_of(line) returns words and is_taken_in(result.handover.buffer, words)
     }
   }
 
   claim if succeeds {
-    every body in result.buffer.painted {
-      every other in result.buffer.painted { body.name != other.name or body == other }
+    every body in result.handover.buffer.painted {
+      every other in result.handover.buffer.painted { body.name != other.name or body == other }
     }
   }
 
   var parser = Parser { handover: Handover.empty(capacities, rules) }
-  var left_line_numbers = List<Size>()
   lines = lines_of(input)
   for at, line in lines {
     invariant every done in lines[..at] {
       words_of(done) returns words and is_taken_in(parser.handover.buffer, words)
     }
 
-    parser.add(words_of(line)) catch problem {
+    parser.add(words_of(line), line_number: at + 1) catch problem {
       fail InvalidHandover { line_number: at + 1, problem }
     }
-
-    has_added_left = parser.handover.buffer.released.size > left_line_numbers.size
-    if has_added_left { left_line_numbers.push(at + 1) }
   }
 
   if parser.latest != :end {
     fail InvalidHandover { line_number: lines.size, problem: :no_end }
   }
 
-  parser.handover.unnamed_options = unnamed_options(parser.handover.buffer, left_line_numbers)
-  parser.handover
+  unnamed_options = parser.unnamed_options()
+  Parsed { handover: parser.handover, unnamed_options }
 }
 
-// The bodies that left are numbered first, so a body's number finds its line.
-fn unnamed_options(buffer: Buffer, line_numbers: [Size]) -> List<UnnamedOption> {
+fn Parser.unnamed_options(self) -> List<UnnamedOption> {
+  buffer = @handover.buffer
   buffer.released.last_items(longest_window(buffer.rules) - 1).flat_map(body => {
     unnamed = Set.of(body.options.filter(option => not names_option(buffer.rules, option)))
-    unnamed.map(option => UnnamedOption { line_number: line_numbers[body.number], option })
+    unnamed.map(option => UnnamedOption { line_number: @left_line_numbers[body.number], option })
   })
 }
 
@@ -219,7 +223,7 @@ fn Keyword.may_follow(self, previous: Keyword?) -> Bool {
   self != :calls and earlier != :end and Int(earlier) <= Int(self)
 }
 
-fn Parser.add(edit self, words: [Str]) {
+fn Parser.add(edit self, words: [Str], line_number: Size) {
   claim if succeeds and @latest == :end { old @latest == :end or words is ["end"] }
   claim if succeeds { is_taken_in(@handover.buffer, words) }
   claim if succeeds { keeps_all(old @handover.buffer, @handover.buffer) }
@@ -232,7 +236,7 @@ fn Parser.add(edit self, words: [Str]) {
   rest = words[1..]
   match keyword {
     :calls => @add_calls(rest)
-    :left => @add_left(rest)
+    :left => @add_left(rest, line_number)
     :body => @add_body(rest)
     :hold => @add_hold(rest)
     :rush => @add_rush(rest)
@@ -250,7 +254,7 @@ fn Parser.new_number(self, name: Str) -> Size {
   @handover.buffer.painted.size
 }
 
-fn Parser.add_left(edit self, words: [Str]) {
+fn Parser.add_left(edit self, words: [Str], line_number: Size) {
   name = words.first() else fail Problem.bad_left
   number = @new_number(name)
 
@@ -258,6 +262,7 @@ fn Parser.add_left(edit self, words: [Str]) {
   options = words[1..].map(word => Text(word))
   @handover.buffer.remember(Body { number, name, due: 0, options })
   @numbers[name] = number
+  @left_line_numbers.push(line_number)
 }
 
 fn Parser.add_body(edit self, words: [Str]) {

@@ -19,7 +19,7 @@ const sample = """
 
   """
 
-fn read(input: [u8]) -> Handover { parse(input, [1, 2], [sunroofs]) }
+fn read(input: [u8]) -> Handover { parse(input, [1, 2], [sunroofs]).handover }
 
 fn names(bodies: [Body]) -> Text { bodies.map(body => body.name).join(" ") }
 

@@ -25,7 +25,7 @@ Options is cli.Cli {
 fn main() -> u8 {
   // The shift that was read is the one that's run.
   claim before shadow.run(given, _, _) {
-    last shift.parse(_, _) returned read and identical(given, read)
+    last shift.parse(_, _) returned read and identical(given, read.shift)
   }
 
   // A run that drains prints its whole report, and exits with 0 just if each body left once.
@@ -73,10 +73,10 @@ fn main() -> u8 {
     }
   }
 
-  if options.from is some(file) { warn_of(parsed.start.unnamed_options, file) }
+  if options.from is some(file) { warn_of(parsed.unnamed_options, file) }
 
   ending: shadow.Ending = if options.handover is none { :drain } else { :hand_over }
-  outcome = shadow.run(parsed, options.lead, ending) catch e {
+  outcome = shadow.run(parsed.shift, options.lead, ending) catch e {
     return io.report(3, "lanes: at call {e.calls}, the old controller {e.fault.message}")
   }
 

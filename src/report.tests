@@ -7,7 +7,7 @@ import ./shift
 
 // The program's report and handover.
 fn run_shift(from: Str, text: Str, lead: Lead, ending: Ending) -> (Text, Text) {
-  outcome = shadow.run(shift.parse(text, from.bytes), lead, ending)
+  outcome = shadow.run(shift.parse(text, from.bytes).shift, lead, ending)
   (render(outcome), handover.render(u32(outcome.calls), outcome.buffer))
 }
 
@@ -25,7 +25,7 @@ fn before_totals(report: Str) -> Text {
 test "a body that breaks three rules has a line for each" {
   rules = "space roof 1 in 2\nspace tow 1 in 2\nspace roof 1 in 3\n"
   text = "lanes 2\n" + rules + "paint A due 9 roof tow\npaint B due 9 tow roof"
-  lines = report_lines(shadow.run(shift.parse(text), each(Lead.all)))
+  lines = report_lines(shadow.run(shift.parse(text).shift, each(Lead.all)))
   expect lines[..6] == [
     "call 1: A from lane 1",
     "call 2: B from lane 1",
@@ -40,19 +40,19 @@ test "a body that breaks three rules has a line for each" {
 
 test "a large number is printed as plain digits" {
   text = "lanes 1\n" + "call\n".repeat(1233) + "paint A due 0"
-  lines = render(shadow.run(shift.parse(text), :new))
+  lines = render(shadow.run(shift.parse(text).shift, :new))
   expect lines.contains("A from lane 1, 1234 calls late") and lines.contains("by 1234 calls in all")
 }
 
 test "a random shift's report is the model's" (seed: u64, lead: Lead) {
   (text, expected) = random_shift(seed, lead == :old, small)
-  expect render(shadow.run(shift.parse(text), lead)) == expected
+  expect render(shadow.run(shift.parse(text).shift, lead)) == expected
 }
 
 test "a large plant's report is the model's" {
   lead = each(Lead.all)
   (text, expected) = random_shift(u64(each(0..8)), lead == :old, large)
-  expect render(shadow.run(shift.parse(text), lead)) == expected
+  expect render(shadow.run(shift.parse(text).shift, lead)) == expected
 }
 
 test "as lanes, rules and lead change, each report and handover is the model's" (seed: u64) {
@@ -78,7 +78,7 @@ test "each body that missed its due call counts once, as late or overdue" (
   ending: Ending,
 ) {
   (text, _) = random_shift(seed, lead == :old, small)
-  outcome = shadow.run(shift.parse(text), lead, ending)
+  outcome = shadow.run(shift.parse(text).shift, lead, ending)
   report = render(outcome)
 
   // For each body, the calls from its due one on that ended with assembly still waiting for it.

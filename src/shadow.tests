@@ -6,7 +6,7 @@ import ./shift as shifts
 // A semicolon stands for a line's end.
 fn play(text: Str, lead: Lead = :new, from: Str = "calls 0;end") -> Outcome {
   handed_over = from.replace(";", "\n")
-  run(shifts.parse(text.replace(";", "\n"), handed_over.bytes), lead)
+  run(shifts.parse(text.replace(";", "\n"), handed_over.bytes).shift, lead)
 }
 
 // A word for each step. "B/A" is a release of B where the old controller chose A.

@@ -1,6 +1,6 @@
 // Reads a shift: the plant's lanes and rules, and then what happened, in order.
 import ./buffer { Buffer, Capacity }
-import ./handover { Handover }
+import ./handover { Handover, UnnamedOption }
 import ./spacing { Body, Rule }
 import ./syntax { Problem, lines_of, parse_number, parse_options, words_of }
 
@@ -49,6 +49,9 @@ pub proof fn call_follows_its_past(events: [Event], at: Int) {
   claim before_call(events, calls_in(events[..at]) + 1) == events[..at]
 }
 
+// A shift as it was read, and what to warn of in its handover's file.
+pub data Parsed { shift: Shift, unnamed_options: List<UnnamedOption> }
+
 pub data InvalidShift { line_number: Size, problem: Problem }
 
 type Parser {
@@ -62,21 +65,21 @@ type Parser {
 
 // A handover is read between the rules and the events, since it has to fit the shift's lanes and
 // rules, and the events may name its bodies.
-pub fn parse(input: [u8], handed_over: [u8]? = none) -> Shift {
-  claim if succeeds { result.capacities.size > 0 }
+pub fn parse(input: [u8], handed_over: [u8]? = none) -> Parsed {
+  claim if succeeds { result.shift.capacities.size > 0 }
 
   // The shift starts from just what was handed over, or else from nothing.
   claim if succeeds and handed_over is some(given) {
     last handover.parse(text, _, _) returned read
       and text == given
-      and identical(result.start, read)
+      and identical(result.shift.start, read.handover)
   }
 
   claim if succeeds and handed_over is none {
-    result.start.calls == 0
-      and result.start.buffer.painted.is_empty()
-      and result.start.buffer.rushes.is_empty()
-      and every number: Size { result.start.buffer.has_all_parts(number) }
+    result.shift.start.calls == 0
+      and result.shift.start.buffer.painted.is_empty()
+      and result.shift.start.buffer.rushes.is_empty()
+      and every number: Size { result.shift.start.buffer.has_all_parts(number) }
   }
 
   lines = lines_of(input)
@@ -89,15 +92,15 @@ pub fn parse(input: [u8], handed_over: [u8]? = none) -> Shift {
 
   capacities = copy parser.capacities
   rules = copy parser.rules
-  start = if handed_over is some(text) {
+  handover.Parsed { handover: start, unnamed_options } = if handed_over is some(text) {
     handover.parse(text, capacities, rules)
   } else {
-    Handover.empty(capacities, rules)
+    handover.Parsed { handover: Handover.empty(capacities, rules), unnamed_options: [] }
   }
 
   parser.take_over(start.buffer)
   parser.add_lines(lines[first_event..])
-  Shift { capacities, rules, start, events: take parser.events }
+  Parsed { shift: Shift { capacities, rules, start, events: take parser.events }, unnamed_options }
 }
 
 fn is_event(line: [u8]) -> Bool {

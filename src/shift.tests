@@ -12,7 +12,7 @@ const sample = """
   """
 
 test "every kind of line is read, however the file's lines end" {
-  shift = parse(each(sample, "\u{feff}" + sample.replace("\n", "\r\n") + "\r\n"))
+  shift = parse(each(sample, "\u{feff}" + sample.replace("\n", "\r\n") + "\r\n")).shift
   seats = Hold { body: 1, part: "seats" }
 
   expect shift.capacities == [2, 3]
