@@ -13,7 +13,7 @@ pub data Lane { capacity: Capacity, bodies: List<Body> }
 pub data Release { lane: Size, body: Body, breaches: List<Rule>, is_rushed: Bool }
 
 // A body that has yet to leave. It has no lane while it waits for one.
-pub data Standing { body: Body, lane: Size? }
+pub data Standing { body: read Body, lane: Size? }
 
 pub type Buffer {
   pub readonly rules: List<Rule>,
@@ -98,23 +98,39 @@ pub fn Buffer.remember(edit self, body: Body) {
 // The bodies that are painted but have no lane yet, with the next to enter first.
 pub fn Buffer.waiting(self) -> [Body] { @painted[@entered..] }
 
-// The bodies that have yet to leave, in order of painting.
-pub fn Buffer.remaining(self) -> List<Standing> {
+// The bodies that have yet to leave, by lane and from its front, and then those that wait.
+pub fn Buffer.unreleased(self) -> List<Standing> {
   claim result.size == @painted.size - @released.size
+  claim result.is_empty() == @has_released_all()
   claim every body in @painted[@entered..] { result.has(Standing { body, lane: none }) }
   claim every at, lane in @lanes {
     every body in lane.bodies { result.has(Standing { body, lane: at }) }
   }
 
-  var found = @waiting().map(body => Standing { body, lane: none })
+  // Each painted body has either left or is here once, and no other is here.
+  claim every standing in result { is_one_of(@painted, standing.body) }
+  claim every body in @painted {
+    times_listed(result, body.number) == 1 - copies(@released, body.number)
+  }
+
+  proof sizes_tell_if_all_left(self)
+
+  var found = List<Standing>()
   for at, lane in @lanes {
-    invariant found.size == @painted.size - @entered + @lanes[..at].sum(done => done.bodies.size)
+    invariant found.size == @lanes[..at].sum(done => done.bodies.size)
+    invariant every number: Int {
+      times_listed(found, number) == @lanes[..at].sum(done => copies(done.bodies, number))
+    }
 
     found.append(lane.bodies.map(body => Standing { body, lane: at }))
   }
 
-  found.sort_by_int(standing => standing.body.number)
+  found.append(@waiting().map(body => Standing { body, lane: none }))
   found
+}
+
+pub spec fn times_listed(standings: [Standing], number: Int) -> Int {
+  standings.count(standing => standing.body.number == number)
 }
 
 pub spec fn Buffer.free_places(self, lane: Int) -> Int {
@@ -283,7 +299,7 @@ pub spec fn Buffer.has_released_all(self) -> Bool {
   every body in @painted { @released.count_of(body) == 1 }
 }
 
-pub proof fn sizes_tell_if_all_left(buffer: Buffer) {
+proof fn sizes_tell_if_all_left(buffer: Buffer) {
   claim buffer.has_released_all() == (buffer.released.size == buffer.painted.size)
 
   if buffer.has_released_all() {

@@ -54,13 +54,18 @@ pub fn handover_lines(calls: u32, buffer: Buffer) -> List<Text> {
   claim result[result.size - 1] == "end"
   claim every line in result[..result.size - 1] { not line.starts_with("end") }
 
-  remaining = buffer.remaining()
+  // A report lists stranded bodies by lane, but a handover lists them by age, since both
+  // controllers need to know which is the oldest.
+  var by_age = buffer.unreleased()
+  by_age.sort_by_int(standing => standing.body.number)
+  unreleased: List<Body> = by_age.map(standing => copy standing.body)
+
   var lines: List<Text> = ["calls {calls}"]
   lines.append(buffer.released.map(body => left_line(body)))
-  lines.append(remaining.map(standing => body_line(standing)))
+  lines.append(by_age.map(standing => body_line(standing)))
   lines.append(hold_lines(buffer, buffer.released))
-  lines.append(hold_lines(buffer, remaining.map(standing => standing.body)))
-  lines.append(rush_lines(buffer, remaining.map(standing => standing.body)))
+  lines.append(hold_lines(buffer, unreleased))
+  lines.append(rush_lines(buffer, unreleased))
   lines.push("end")
   lines
 }

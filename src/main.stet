@@ -3,7 +3,6 @@
 // was refused.
 import cli
 import io
-import ./buffer { sizes_tell_if_all_left }
 import ./controller { Controllers }
 import ./handover
 import ./report
@@ -84,9 +83,8 @@ fn main() -> u8 {
     return hand_over(outcome, file, has_from: options.from is not none)
   }
 
-  proof sizes_tell_if_all_left(outcome.buffer)
   Console.print(report.render(outcome))
-  if outcome.buffer.released.size == outcome.buffer.painted.size { 0 } else { 1 }
+  if outcome.buffer.unreleased().is_empty() { 0 } else { 1 }
 }
 
 fn read_if_given(file: cli.File?) -> List<u8>? { io.reader(try file?.path()).read_all() }

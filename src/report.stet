@@ -1,6 +1,6 @@
 // Words a shift's outcome: a line for each thing that happened, and then the totals. People count
 // lanes from 1.
-import ./buffer { Buffer, copies, is_one_of }
+import ./buffer { Buffer, Standing, copies, is_one_of }
 import ./difference { Difference }
 import ./shadow { Delivery, Outcome, deliveries_in }
 import ./spacing { Body, Rule }
@@ -81,28 +81,9 @@ fn overdue_bodies(buffer: Buffer, calls: Size) -> List<Body> {
       == if body.due <= calls { 1 - copies(buffer.released, body.number) } else { 0 }
   }
 
-  var found = due_by(buffer.waiting(), calls)
-  for at, lane in buffer.lanes {
-    invariant every body in buffer.painted {
-      seen = Int(body.number >= buffer.entered)
-        + buffer.lanes[..at].sum(done => copies(done.bodies, body.number))
-      copies(found, body.number) == if body.due <= calls { seen } else { 0 }
-    }
-
-    found.append(due_by(lane.bodies, calls))
-  }
-
-  found
-}
-
-fn due_by(bodies: [Body], call: Size) -> List<Body> {
-  claim every body: Body {
-    if every other in bodies { other.number != body.number or other == body } {
-      copies(result, body.number) == if body.due <= call { copies(bodies, body.number) } else { 0 }
-    }
-  }
-
-  bodies.filter(body => body.due <= call)
+  buffer.unreleased()
+    .filter(standing => standing.body.due <= calls)
+    .map(standing => copy standing.body)
 }
 
 // `with_noun` would put commas in a large number, which a script that reads the report could
@@ -158,24 +139,18 @@ fn difference_line(difference: Difference) -> Text {
     + "lateness {signed(gain.lateness)}, holds {signed(gain.holds)})"
 }
 
+// These go by lane, so that each body follows the hold that it's behind. A handover goes by age.
 fn stranded_lines(buffer: Buffer) -> List<Text> {
   claim every line in result { is_plain_line(line) }
 
-  var lines = List<Text>()
-  for at, lane in buffer.lanes {
-    for body in lane.bodies { lines.push(stranded_line(buffer, body, "in lane {at + 1}")) }
-  }
-
-  for body in buffer.waiting() {
-    lines.push(stranded_line(buffer, body, "waiting for a lane"))
-  }
-
-  lines
+  buffer.unreleased().map(standing => stranded_line(buffer, standing))
 }
 
-fn stranded_line(buffer: Buffer, body: Body, place: Str) -> Text {
+fn stranded_line(buffer: Buffer, standing: Standing) -> Text {
   claim is_plain_line(result)
 
+  body = standing.body
+  place = if standing.lane is some(lane) { "in lane {lane + 1}" } else { "waiting for a lane" }
   parts = buffer.missing_parts(body.number)
   reason = if parts.is_empty() { "behind a hold" } else { "held for {parts.join(" and ")}" }
   "stranded: {body.name} {place}, {reason}"
@@ -184,11 +159,12 @@ fn stranded_line(buffer: Buffer, body: Body, place: Str) -> Text {
 fn total_lines(outcome: Outcome, deliveries: [Delivery]) -> List<Text> {
   claim every line in result { is_plain_line(line) }
 
+  unreleased = outcome.buffer.unreleased()
   gains = deliveries.filter_map(delivery => delivery.difference?.gain)
   late_bodies = deliveries.count(delivery => calls_late(delivery) > 0)
   late_calls = deliveries.sum(delivery => calls_late(delivery))
   var lines: List<Text> = [
-    "released: {deliveries.size} of {outcome.buffer.painted.size - outcome.left_before}",
+    "released: {deliveries.size} of {deliveries.size + unreleased.size}",
     "empty calls: {outcome.steps.count(step => step is :empty_call(_))}",
     "breaches: {deliveries.sum(delivery => delivery.release.breaches.size)}",
     "late bodies: {late_bodies}, by {count_of_calls(late_calls)} in all",
@@ -203,9 +179,7 @@ fn total_lines(outcome: Outcome, deliveries: [Delivery]) -> List<Text> {
   score = gains.sum(gain => gain.total())
   lines.push("differing choices: {gains.size}, scoring {signed(score)} in all")
 
-  if outcome.ending == :hand_over {
-    lines.push("handed over: {outcome.buffer.painted.size - outcome.buffer.released.size}")
-  }
+  if outcome.ending == :hand_over { lines.push("handed over: {unreleased.size}") }
 
   lines
 }
