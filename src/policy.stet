@@ -65,35 +65,14 @@ spec fn has_any(buffer: Buffer, lane: Size, numbers: [Size]) -> Bool {
   any body in buffer.lanes[lane].bodies { numbers.has(body.number) }
 }
 
-// The rank of the lane's earliest rush. A lane that has none comes after all those that do.
-fn rush_rank(buffer: Buffer, lane: Size) -> Size {
-  claim result <= buffer.rushes.size
-  claim (result < buffer.rushes.size) == has_any(buffer, lane, buffer.rushes)
-  claim every count in 0..=buffer.rushes.size {
-    (result < count) == has_any(buffer, lane, buffer.rushes[..count])
-  }
-
-  var earliest = buffer.rushes.size
-  for body in buffer.lanes[lane].bodies {
-    if buffer.rush_rank(body.number) is some(rank) { earliest = min(earliest, rank) }
-  }
-
-  earliest
-}
-
-// The one of these lanes that has the earliest rush, if any has a rush.
-fn first_rushed(buffer: Buffer, lanes: [Size]) -> Size? {
-  first = try lanes.min_by(lane => rush_rank(buffer, lane))
-  if rush_rank(buffer, first) < buffer.rushes.size { first } else { none }
-}
-
-// Whether this lane has a rush and its front isn't held.
-spec fn is_wanted(buffer: Buffer, lane: Size) -> Bool {
+// A rush is free if its lane's front isn't held, even though the rushed body itself may be.
+spec fn has_free_rush(buffer: Buffer, lane: Size) -> Bool {
   buffer.can_leave(lane) and has_any(buffer, lane, buffer.rushes)
 }
 
-spec fn is_wanted_first(buffer: Buffer, first: Size) -> Bool {
-  is_wanted(buffer, first) and every count in 0..=buffer.rushes.size {
+// Whether this lane has a free rush, and no other has an earlier one.
+spec fn has_first_free_rush(buffer: Buffer, first: Size) -> Bool {
+  has_free_rush(buffer, first) and every count in 0..=buffer.rushes.size {
     every lane in 0..buffer.lanes.size {
       if buffer.can_leave(lane) and has_any(buffer, lane, buffer.rushes[..count]) {
         has_any(buffer, first, buffer.rushes[..count])
@@ -102,14 +81,86 @@ spec fn is_wanted_first(buffer: Buffer, first: Size) -> Bool {
   }
 }
 
+// The lowest rush rank of the lane's bodies, if any was rushed.
+fn earliest_rush_in(buffer: Buffer, lane: Size) -> Size? {
+  claim (result is not none) == has_any(buffer, lane, buffer.rushes)
+  claim if result is some(rank) { rank < buffer.rushes.size }
+  claim every count in 0..=buffer.rushes.size {
+    (result is some(rank) and rank < count) == has_any(buffer, lane, buffer.rushes[..count])
+  }
+
+  var earliest: Size? = none
+  for body in buffer.lanes[lane].bodies {
+    if buffer.rush_rank(body.number) is some(rank) { earliest = min(earliest else rank, rank) }
+  }
+
+  earliest
+}
+
+// A lane with a free rush, and the rank of its earliest one.
+data FreeRush { lane: Size, rank: Size }
+
+// The lanes that have a free rush, from the one with the earliest.
+fn lanes_by_free_rush(buffer: Buffer) -> List<Size> {
+  claim every lane: Size { result.has(lane) == has_free_rush(buffer, lane) }
+  claim every count in 0..=buffer.rushes.size {
+    every at, lane in result {
+      if has_any(buffer, lane, buffer.rushes[..count]) {
+        every earlier in result[..at] { has_any(buffer, earlier, buffer.rushes[..count]) }
+      }
+    }
+  }
+
+  var rushes = buffer.available_lanes().filter_map(lane => {
+    earliest_rush_in(buffer, lane).map(rank => FreeRush { lane, rank })
+  })
+
+  rushes.sort_by_int(rush => rush.rank)
+  rushes.map(rush => rush.lane)
+}
+
+// The first of these lanes that's allowed. It uses a Set, since a plant may have many lanes.
+fn first_allowed(lanes: [Size], allowed: [Size]) -> Size? {
+  if lanes.is_empty() { return none }
+  lookup = Set.of(allowed)
+  lanes.first_where(lane => lookup.has(lane))
+}
+
 // How many different options the fronts of these lanes have in common.
 fn shared_options(buffer: Buffer, lane: Size, other: Size) -> Size {
   others = buffer.lanes[other].bodies[0].options
   Set.of(buffer.lanes[lane].bodies[0].options).count(option => others.has(option))
 }
 
-// The allowed lane with the earliest rush, or else the one that's least in the way of a rush that
-// spacing keeps back. After that the best score goes, and then the body that was painted first.
+// Those of these lanes whose fronts share the fewest options with the front that's kept back.
+fn least_in_the_way(buffer: Buffer, lanes: [Size], kept_back: Size) -> List<Size> {
+  claim result.is_empty() == lanes.is_empty()
+  claim every least in result {
+    lanes.has(least) and every lane in lanes {
+      more = shared_options(buffer, lane, kept_back) - shared_options(buffer, least, kept_back)
+      if result.has(lane) { more == 0 } else { more > 0 }
+    }
+  }
+
+  counted = lanes.map(lane => (shared_options(buffer, lane, kept_back), lane))
+  (fewest, _) = counted.min() else return []
+  counted.filter_map(((count, lane)) => if count == fewest { some(lane) } else { none })
+}
+
+// The one of these lanes with the most points, or in a tie, the one whose front was painted first.
+fn most_points(buffer: Buffer, lanes: [Size], call: Size) -> Size? {
+  claim (result is none) == lanes.is_empty()
+  claim if result is some(best) {
+    lanes.has(best) and every lane in lanes {
+      score(buffer, lane, call).total() <= score(buffer, best, call).total()
+    }
+  }
+
+  lanes.min_by(lane => (-score(buffer, lane, call).total(), buffer.lanes[lane].bodies[0].number))
+}
+
+// Chooses one of the lanes that the holds and the spacing rules allow, in the three steps that
+// README.md gives: a rush, making way, and points.
 pub fn choose(buffer: Buffer, call: Size) -> Size? {
   claim if result is some(lane) { buffer.may_release(lane) }
   claim (result is none) == buffer.none_can_leave()
@@ -128,20 +179,20 @@ pub fn choose(buffer: Buffer, call: Size) -> Size? {
 
   // While spacing keeps every rush back, the choice is as little in the first one's way as it can
   // be, and points only break a tie.
-  spec has_rush = any lane in 0..buffer.lanes.size { is_wanted(buffer, lane) }
-  claim if result is some(chosen) and has_rush and not is_wanted(buffer, chosen) {
-    any wanted in 0..buffer.lanes.size {
-      is_wanted_first(buffer, wanted) and every lane in 0..buffer.lanes.size {
+  spec is_any_rush_free = any lane in 0..buffer.lanes.size { has_free_rush(buffer, lane) }
+  claim if result is some(chosen) and is_any_rush_free and not has_free_rush(buffer, chosen) {
+    any rushed in 0..buffer.lanes.size {
+      has_first_free_rush(buffer, rushed) and every lane in 0..buffer.lanes.size {
         if buffer.may_release(lane) {
-          (shared_options(buffer, chosen, wanted), -score(buffer, chosen, call).total())
-            <= (shared_options(buffer, lane, wanted), -score(buffer, lane, call).total())
+          (shared_options(buffer, chosen, rushed), -score(buffer, chosen, call).total())
+            <= (shared_options(buffer, lane, rushed), -score(buffer, lane, call).total())
         }
       }
     }
   }
 
   // Only a rush can outweigh the points.
-  claim if result is some(chosen) and not has_rush {
+  claim if result is some(chosen) and not is_any_rush_free {
     every lane in 0..buffer.lanes.size {
       if buffer.may_release(lane) {
         score(buffer, lane, call).total() <= score(buffer, chosen, call).total()
@@ -149,14 +200,18 @@ pub fn choose(buffer: Buffer, call: Size) -> Size? {
     }
   }
 
-  allowed = buffer.candidates()
-  wanted = first_rushed(buffer, buffer.available_lanes())
-  prove if wanted is some(lane) { is_wanted_first(buffer, lane) } else { not has_rush }
-  if wanted is not none and first_rushed(buffer, allowed) is some(lane) { return lane }
+  var allowed = buffer.candidates()
+  rushed_lanes = lanes_by_free_rush(buffer)
 
-  allowed.min_by(lane => {
-    in_the_way = if wanted is some(other) { shared_options(buffer, lane, other) } else { 0 }
-    points = score(buffer, lane, call).total()
-    (in_the_way, -points, buffer.lanes[lane].bodies[0].number)
-  })
+  // 1. The earliest rush in an allowed lane decides.
+  if first_allowed(rushed_lanes, allowed) is some(lane) { return lane }
+
+  // 2. Spacing rules are keeping back any free rushes, so way is made for the earliest.
+  if rushed_lanes.first() is some(kept_back) {
+    prove has_first_free_rush(buffer, kept_back)
+    allowed = least_in_the_way(buffer, allowed, kept_back)
+  }
+
+  // 3. The points decide among the lanes that are left.
+  most_points(buffer, allowed, call)
 }
