@@ -81,9 +81,9 @@ fn overdue_bodies(buffer: Buffer, calls: Size) -> List<Body> {
       == if body.due <= calls { 1 - copies(buffer.released, body.number) } else { 0 }
   }
 
-  buffer.unreleased()
-    .filter(standing => standing.body.due <= calls)
-    .map(standing => copy standing.body)
+  var overdue = buffer.unreleased()
+  overdue.retain(standing => standing.body.due <= calls)
+  overdue.map(standing => copy standing.body)
 }
 
 // `with_noun` would put commas in a large number, which a script that reads the report could
@@ -159,12 +159,12 @@ fn stranded_line(buffer: Buffer, standing: Standing) -> Text {
 fn total_lines(outcome: Outcome, deliveries: [Delivery]) -> List<Text> {
   claim every line in result { is_plain_line(line) }
 
-  unreleased = outcome.buffer.unreleased()
+  unreleased = outcome.buffer.unreleased().size
   gains = deliveries.filter_map(delivery => delivery.difference?.gain)
   late_bodies = deliveries.count(delivery => calls_late(delivery) > 0)
   late_calls = deliveries.sum(delivery => calls_late(delivery))
   var lines: List<Text> = [
-    "released: {deliveries.size} of {deliveries.size + unreleased.size}",
+    "released: {deliveries.size} of {deliveries.size + unreleased}",
     "empty calls: {outcome.steps.count(step => step is :empty_call(_))}",
     "breaches: {deliveries.sum(delivery => delivery.release.breaches.size)}",
     "late bodies: {late_bodies}, by {count_of_calls(late_calls)} in all",
@@ -179,7 +179,7 @@ fn total_lines(outcome: Outcome, deliveries: [Delivery]) -> List<Text> {
   score = gains.sum(gain => gain.total())
   lines.push("differing choices: {gains.size}, scoring {signed(score)} in all")
 
-  if outcome.ending == :hand_over { lines.push("handed over: {unreleased.size}") }
+  if outcome.ending == :hand_over { lines.push("handed over: {unreleased}") }
 
   lines
 }
