@@ -6,6 +6,7 @@ import io
 import ./controller { Controllers }
 import ./handover
 import ./report
+import ./saving { hand_over }
 import ./shadow
 import ./shift
 
@@ -60,7 +61,7 @@ fn main() -> u8 {
     return io.report(2, "lanes: {e}")
   }
 
-  handed_over = read_if_given(options.from) catch e { return io.report(2, "lanes: {e}") }
+  handed_over = read_handover(options.from) catch e { return io.report(2, "lanes: {e}") }
   parsed = shift.parse(input, handed_over) catch e {
     return match e {
       shift.InvalidShift(bad) =>
@@ -87,7 +88,8 @@ fn main() -> u8 {
   if outcome.buffer.unreleased().is_empty() { 0 } else { 1 }
 }
 
-fn read_if_given(file: cli.File?) -> List<u8>? { io.reader(try file?.path()).read_all() }
+// The --from file is input, so it's read as the shift is: once, and failing if it's missing.
+fn read_handover(file: cli.File?) -> List<u8>? { io.reader(try file?.path()).read_all() }
 
 fn warn_of(unnamed: [handover.UnnamedOption], file: cli.File) {
   for found in unnamed {
@@ -95,71 +97,4 @@ fn warn_of(unnamed: [handover.UnnamedOption], file: cli.File) {
       "lanes: {file}: line {found.line_number}: warning: no rule names the option {found.option}"
     )
   }
-}
-
-data LostReport { cause: io.Error }
-data WouldLoseBodies {}
-
-// Prints the report, saves the handover and returns the exit code.
-fn hand_over(outcome: shadow.Outcome, file: cli.File, has_from: Bool) -> u8 {
-  // It succeeds only if the run's own calls and buffer were saved.
-  claim if result == 0 { save_after(_, _, _) returned _ }
-  claim before save_after(_, text, _) {
-    u32.of(outcome.calls) is some(count)
-      and text == handover.handover_lines(count, outcome.buffer).join("\n") + "\n"
-  }
-
-  calls = u32.of(outcome.calls)
-    else return io.report(2, "lanes: {file}: a handover's calls can't pass 4294967295")
-
-  save_after(file, handover.render(calls, outcome.buffer), previous => {
-    if not has_from and previous is some(contents) and handover.has_body_line(contents) {
-      fail WouldLoseBodies {}
-    }
-
-    // The report goes out before the file is replaced, so that a run that loses its report can be
-    // made again from the same handover.
-    io.write_stdout(report.render(outcome) + "\n") catch cause { fail LostReport { cause } }
-  }) catch e {
-    return match e {
-      io.Error(cause) => io.report(2, "lanes: {cause}")
-      LostReport(lost) => io.report(101, "lanes: {lost.cause}")
-      WouldLoseBodies(_) =>
-        io.report(2, "lanes: {file}: its bodies would be lost, so give --from or remove the file")
-    }
-  }
-
-  0
-}
-
-// Opens a new version of the file, calls `first` with the old one, and then puts the new one in
-// its place. If any of this fails, the file is left as it was.
-fn save_after(file: cli.File, text: Str, first: fn([u8]?) fails LostReport | WouldLoseBodies) {
-  claim if succeeds { io.save_with returned _ }
-
-  var previous: List<u8>? = none, may_be_replaced = false
-  io.save_with(file.path(), add => {
-    previous = read_if_present(file)
-    add(text)
-    first(previous)
-    may_be_replaced = true
-  }) catch e {
-    // A save can still fail after it has replaced the file, as it syncs the folder.
-    if may_be_replaced {
-      undo_save(file, text, previous) catch cause {
-        Log.line("lanes: the handover may have been replaced, and can't be put back: {cause}")
-      }
-    }
-
-    fail e
-  }
-}
-
-fn undo_save(file: cli.File, saved: Str, previous: [u8]?) {
-  if read_if_present(file) != saved.bytes { return }
-  if previous is some(contents) { io.save(file.path(), contents) } else { io.remove(file.path()) }
-}
-
-fn read_if_present(file: cli.File) -> List<u8>? {
-  io.read(file.path()) catch io.Error { reason: :missing, .. } { return none }
 }
