@@ -58,7 +58,7 @@ pub fn handover_lines(calls: u32, buffer: Buffer) -> List<Text> {
   // controllers need to know which is the oldest.
   var by_age = buffer.unreleased()
   by_age.sort_by_int(standing => standing.body.number)
-  unreleased: List<Body> = by_age.map(standing => copy standing.body)
+  unreleased = by_age.map(standing => copy standing.body)
 
   var lines: List<Text> = ["calls {calls}"]
   lines.append(buffer.released.map(body => left_line(body)))

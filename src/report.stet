@@ -1,6 +1,6 @@
 // Words a shift's outcome: a line for each thing that happened, and then the totals. People count
 // lanes from 1.
-import ./buffer { Buffer, Standing, copies, is_one_of }
+import ./buffer { Buffer, Standing, copies, is_one_of, times_listed }
 import ./difference { Difference }
 import ./shadow { Delivery, Outcome, deliveries_in }
 import ./spacing { Body, Rule }
@@ -73,17 +73,17 @@ pub fn report_lines(outcome: Outcome) -> List<Text> {
 fn calls_late(delivery: Delivery) -> Int { max(delivery.call - Int(delivery.release.body.due), 0) }
 
 // The unreleased bodies that would be late at the next call.
-fn overdue_bodies(buffer: Buffer, calls: Size) -> List<Body> {
+fn overdue_bodies(buffer: Buffer, calls: Size) -> List<Standing> {
   // A body whose due call has passed has either left or is here once, and no other is here.
-  claim every body in result { is_one_of(buffer.painted, body) }
+  claim every standing in result { is_one_of(buffer.painted, standing.body) }
   claim every body in buffer.painted {
-    copies(result, body.number)
+    times_listed(result, body.number)
       == if body.due <= calls { 1 - copies(buffer.released, body.number) } else { 0 }
   }
 
   var overdue = buffer.unreleased()
   overdue.retain(standing => standing.body.due <= calls)
-  overdue.map(standing => copy standing.body)
+  overdue
 }
 
 // `with_noun` would put commas in a large number, which a script that reads the report could
@@ -172,7 +172,7 @@ fn total_lines(outcome: Outcome, deliveries: [Delivery]) -> List<Text> {
 
   overdue = overdue_bodies(outcome.buffer, outcome.calls)
   if not overdue.is_empty() {
-    missed = overdue.sum(body => outcome.calls + 1 - Int(body.due))
+    missed = overdue.sum(standing => outcome.calls + 1 - Int(standing.body.due))
     lines.push("overdue bodies: {overdue.size}, by at least {count_of_calls(missed)} in all")
   }
 
