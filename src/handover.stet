@@ -10,8 +10,8 @@ pub fn Handover.empty(capacities: [Capacity], rules: [Rule]) -> Handover {
   Handover { calls: 0, buffer: Buffer.new(capacities, rules) }
 }
 
-pub fn render(calls: u32, buffer: Buffer) -> Text {
-  handover_lines(calls, buffer).join("\n") + "\n"
+pub fn render(handover: Handover) -> Text {
+  handover_lines(handover.calls, handover.buffer).join("\n") + "\n"
 }
 
 spec fn shows_holds(lines: [Text], buffer: Buffer, body: Body) -> Bool {

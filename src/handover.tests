@@ -97,7 +97,7 @@ test "a damaged handover is read or refused, and never panics" (position: u16, b
 test "a handover is written as it was read" {
   text = each(sample, "calls 0\nend\n")
   handover = read(text)
-  expect render(handover.calls, handover.buffer) == text
+  expect render(handover) == text
 }
 
 test "bodies are written in order of release, then of painting, and their holds likewise" {
@@ -107,7 +107,7 @@ test "bodies are written in order of release, then of painting, and their holds 
   for lane in [1, 0] { _ = buffer.release(lane) }
   for number in [4, 1, 0, 2] { buffer.hold(number, "glass") }
 
-  expect render(5, buffer) == """
+  expect render(Handover { calls: 5, buffer }) == """
     calls 5
     left bST sunroof towbar
     left a
@@ -127,5 +127,5 @@ test "bodies are written in order of release, then of painting, and their holds 
 test "a rush is handed on once, in its first place, and only until its body has left" {
   bodies = "calls 1\nleft A\nbody B in 1 due 1\nbody C waiting due 1\n"
   handover = read(bodies + "rush C\nrush A\nrush B\nrush C\nend\n")
-  expect render(handover.calls, handover.buffer) == bodies + "rush C\nrush B\nend\n"
+  expect render(handover) == bodies + "rush C\nrush B\nend\n"
 }

@@ -1,6 +1,6 @@
 // Checks whole reports, mostly by comparing them with the model's on random shifts.
 import random
-import ./handover
+import ./handover { Handover }
 import ./random_shifts { large, random_events, random_plant, random_shift, small, take_over }
 import ./shadow { Ending, Lead }
 import ./shift
@@ -8,7 +8,7 @@ import ./shift
 // The program's report and handover.
 fn run_shift(from: Str, text: Str, lead: Lead, ending: Ending) -> (Text, Text) {
   outcome = shadow.run(shift.parse(text, from.bytes).shift, lead, ending)
-  (render(outcome), handover.render(u32(outcome.calls), outcome.buffer))
+  (render(outcome), handover.render(Handover { calls: u32(outcome.calls), buffer: outcome.buffer }))
 }
 
 // The bodies and the calls in a line of the totals, which are 0 if it's left out.

@@ -1,7 +1,7 @@
 // Ends a run that hands over. This is the only module that changes a file.
 import cli
 import io
-import ./handover
+import ./handover { Handover }
 import ./report
 import ./shadow { Outcome }
 
@@ -21,7 +21,7 @@ pub fn hand_over(outcome: Outcome, file: cli.File, has_from: Bool) -> u8 {
   calls = u32.of(outcome.calls)
     else return io.report(2, "lanes: {file}: a handover's calls can't pass 4294967295")
 
-  text = handover.render(calls, outcome.buffer)
+  text = handover.render(Handover { calls, buffer: outcome.buffer })
   print_and_replace(outcome, file.path(), text, has_from) catch e {
     return match e {
       WouldLoseBodies(_) =>
