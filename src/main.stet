@@ -1,6 +1,6 @@
 // The command. It exits with 0 if every body was released or handed over, 1 if holds left some in
-// the buffer, 2 if the command line or a file can't be used, and 3 if the old controller's answer
-// was refused.
+// the buffer, 2 if the command line or a file can't be used, 3 if the old controller's answer was
+// refused, and 101 if that controller crashed or the report was lost.
 import cli
 import io
 import ./controller { Controllers }
