@@ -37,7 +37,7 @@ These hold across handovers too, and neither a rush nor making way for one overr
 - An option that's repeated on one `left` line is warned of once. Nothing is warned of if the shift or its handover is bad.
 
 ### Faults
-- Only the first fault is named, in this order: the shift's lanes and rules, the handover, the shift's events, the old controller, and rule 14's refusal. A missing `end` is blamed on the line where the file ends.
+- Only the first fault is named, in this order: a shift or a `--from` file that can't be read, the shift's lanes and rules, the handover, the shift's events, the old controller, and rule 14's refusal. A missing `end` is blamed on the line where the file ends.
 - A fault or a crash of the old controller stops the run with no report, even as it's shut down. After that, the death of its process doesn't fail the run.
 
 ### Saving a handover

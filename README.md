@@ -105,7 +105,7 @@ The report begins like this:
       differs: new C, old A, score -2 (spacing 0, lateness -2, holds 0)
     call 2: D from lane 2, rushed
 
-- **A rush never overrides a hold or a spacing rule.** Making way for one can cost lateness and later breaches, and it still sets no limit on the wait.
+- **A rush never overrides a hold or a spacing rule.** Making way for one can cost lateness and later breaches.
 - Rushing a body again changes nothing.
 - A rush counts while its body is held, so the free bodies ahead of it go first, even if the part never comes.
 - A body that's waiting for a lane keeps its turn. Its rush counts once it's in a lane, and ranks from when it was first rushed.
@@ -160,6 +160,7 @@ Someone who has walked the lanes can write a handover too, with comments as in a
 A `left` line may have an option that no rule names, but a misspelled one could hide a breach. So if it's on one of the last W − 1 `left` lines, where W is the shift's longest window, standard error gets a line such as `lanes: buffer.hand: line 2: warning: no rule names the option sunrof`. The report and the exit code stay the same, and a shift with no rules gets no warning.
 
 ## Limits
+- Nothing limits how long a body waits in the lanes, even a rushed one.
 - `--from a --handover b` replaces b even if it lists bodies, so naming the wrong file can lose them.
 - Without `--handover`, the `--from` file isn't brought up to date.
 - An overdue body that's handed over counts again in the next run, from its due call. So don't add up those totals across shifts.
@@ -175,25 +176,25 @@ Each call goes through every body in the lanes, and through the rules' windows f
 `stet prove --thorough` proves the claims, and `stet test --thorough --scripts` runs the tests.
 
 ### Proved
-These hold for the shift and its handover as they were read, whatever the C code answers.
+These hold for the shift and its handover as they were read, whatever the C code answers. Where they say that a report or a handover has a line, that line's wording is only tested.
 
-**Assembly gets only what it may.**
+**Bodies leave only as they should.**
 - Only the front body of a lane leaves, and never while the handover or the shift says that it lacks a part.
 - No body is lost, altered or released twice, and one that left in an earlier shift isn't released again. No lane holds more than its capacity.
 - A spacing rule is broken only when every available front body would break one.
 - Each call is answered once and in order, from what the handover and the shift have said by then. It goes empty only when no body can leave, and no empty call is added to the shift's own.
 - A run that finishes without handing over has gone on until no body can leave or enter. If every missing part has come, each body has then been released exactly once.
 
-**The new controller follows its three steps.** It takes the allowed lane with the earliest rush. Failing that, it makes way for the earliest rush that spacing keeps back, and takes a lane with the most points among those that are left.
+**The new controller follows its three steps.** It takes the allowed lane with the earliest rush. Failing that, it makes way for the earliest rush that spacing keeps back, and takes a lane with the most points among those that are left. Counting the points and the shared options, and breaking a tie, are only tested.
 
-**The report tells what happened.**
+**The report hides no release, breach or difference.**
 - Every release is recorded with exactly the rules that it broke. Its line ends with `, rushed` exactly when its body was rushed before that call.
 - A difference is recorded exactly when the controllers choose different lanes. It has both bodies, and the new choice's points less the old one's, as they stood before the release.
 - The report has a line for each release, breach and difference, and adds no breach or difference.
 - The search for overdue bodies after a given call finds just the unreleased ones that were due by then, each once.
 - A run that finishes without handing over prints that report. It exits with 0 if every body was released, and with 1 if not.
 
-**A handover leaves nothing out.**
+**A handover leaves out no body.**
 - It has the run's calls, and a line for each body that left, in order. It also has lines for each other body, its missing parts and its rush. Only its last line begins with `end`.
 - It's accepted only if it has an `end` line. The shift then starts with every body, hold and rush that it lists, and each body is there once, released or not as the handover says.
 - A run that hands over answers only the shift's own calls, and exits with 0 only if saving the file succeeded. The old controller is shut down for good before that file is changed.
